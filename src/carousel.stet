@@ -1,0 +1,80 @@
+// The carousel's shape: two rings of numbered places, and a rail between them with a few gaps.
+
+import arrays
+
+pub const places = 12
+pub type Place = Int where 1 <= it <= places
+pub const gaps: [Place; 4] = [3, 6, 9, 12]
+
+// The extra steps that it takes to dash through a gap that someone is blocking. A block can't be
+// absolute, or blocking every gap could leave an animal empty and two riders out.
+pub const squeeze_steps = 3
+
+// Speeds are in places per beat. Both outrun a rider, so nobody can stay beside one animal.
+pub table Ring | speed: Int {
+  outer        | 2
+  inner        | 3
+}
+
+pub fn Ring.other(self) -> Ring {
+  if self is :outer { :inner } else { :outer }
+}
+
+// Where a rider can be.
+pub type Spot = on(Ring, Place) | in_gap(Place)
+
+pub type Move = left | right | cross | block | step_in | step_out
+
+// An animal, and where its ring has carried it.
+pub data Seat { animal: Animal, ring: Ring, place: Place }
+
+pub table Animal | title: Str {
+  camel          | "Camel"
+  horse          | "Horse"
+  lion           | "Lion"
+  swan           | "Swan"
+  tiger          | "Tiger"
+}
+
+fn shifted(place: Place, steps: Int) -> Place { (place - 1 + steps).floor_mod(places) + 1 }
+
+// Where this seat will be on the next beat.
+pub fn Seat.turned(self) -> Seat { Seat { ..self, place: shifted(@place, @ring.speed) } }
+
+// Where a move leads, or none if the carousel's shape doesn't allow it from here.
+pub fn Spot.after(self, move: Move) -> Spot? {
+  // No move amounts to standing still.
+  claim result != self
+
+  match (self, move) {
+    (:on(ring, place), :left) => :on(ring, shifted(place, -1))
+    (:on(ring, place), :right) => :on(ring, shifted(place, 1))
+    (:on(ring, place), :cross) if gaps.has(place) => :on(ring.other(), place)
+    (:on(_, place), :block) if gaps.has(place) => :in_gap(place)
+    (:in_gap(place), :step_in) => :on(:inner, place)
+    (:in_gap(place), :step_out) => :on(:outer, place)
+    else => none
+  }
+}
+
+// The steps between two places, the shorter way around.
+fn steps_around(from: Place, to: Place) -> Int {
+  apart = (from - to).abs()
+  min(apart, places - apart)
+}
+
+// The length of the shortest dash to a seat, while riders stand in the `blocked` gaps.
+pub fn Spot.steps_to(self, seat: Seat, blocked: [Place]) -> Int {
+  match self {
+    :in_gap(place) => 1 + steps_around(place, seat.place)
+    :on(ring, place) if ring == seat.ring => steps_around(place, seat.place)
+    :on(_, place) => {
+      routes = arrays.map(gaps, gap => {
+        crossing = if blocked.has(gap) { 1 + squeeze_steps } else { 1 }
+        steps_around(place, gap) + crossing + steps_around(gap, seat.place)
+      })
+
+      routes.min() else panic("the rail has gaps")
+    }
+  }
+}
