@@ -1,0 +1,108 @@
+// What everyone can see during a round: the animals, the riders and their order.
+import random
+import ./carousel { Animal, Move, Place, Ring, Seat, Spot }
+
+pub table Rider | title: Str | mark: Str {
+  you           | "You"      | "@"
+  ada           | "Ada"      | "A"
+  bram          | "Bram"     | "B"
+  cleo          | "Cleo"     | "C"
+  dev           | "Dev"      | "D"
+  esme          | "Esme"     | "E"
+}
+
+pub const max_riders = 6
+
+// Riders are listed in the order in which they move and win ties. A rider's position in that order
+// is their *rank*, which also indexes `spots`.
+pub type Floor {
+  pub readonly riders: List<Rider>,
+  pub readonly spots: List<Spot>,
+  pub readonly seats: List<Seat>,
+}
+  // There's always one animal too few.
+  claim @spots.size == @riders.size and @riders.size == @seats.size + 1 and @seats.size >= 1
+
+pub fn Floor.new(
+  take riders: List<Rider>,
+  take spots: List<Spot>,
+  take seats: List<Seat>,
+) -> Floor {
+  require spots.size == riders.size, riders.size == seats.size + 1, seats.size >= 1
+
+  Floor { riders, spots, seats }
+}
+
+// Spreads the riders and the animals over different places, shared evenly between the rings.
+pub fn scatter(riders: [Rider], edit rng: random.Rng) -> Floor {
+  require 2 <= riders.size <= max_riders
+  claim result.riders == riders
+
+  starts = spread(riders.size, edit rng)
+  mounts = spread(riders.size - 1, edit rng)
+  seats = List.filled_by(mounts.size, index => {
+    Seat { animal: Animal.all[index], ring: mounts[index].0, place: mounts[index].1 }
+  })
+
+  Floor.new(riders, starts.map(((ring, place)) => Spot.on(ring, place)), seats)
+}
+
+fn spread(count: Size, edit rng: random.Rng) -> List<(Ring, Place)> {
+  require count <= carousel.places
+  claim result.size == count
+
+  chosen = rng.sample(List.filled_by(carousel.places, index => index + 1), count)
+  first_ring = rng.below(2)
+  List.filled_by(count, index => (Ring.all[(first_ring + index) % 2], Place(chosen[index])))
+}
+
+pub fn Floor.turn_rings(edit self) {
+  claim @riders == old @riders and @spots == old @spots
+
+  @seats = @seats.map(seat => seat.turned())
+}
+
+pub fn Floor.blocked_gaps(self) -> List<Place> {
+  carousel.gaps.filter(gap => @spots.has(:in_gap(gap)))
+}
+
+// Where a move would take this rider, or none if it isn't allowed.
+pub fn Floor.destination(self, rank: Size, move: Move) -> Spot? {
+  require rank < @spots.size
+
+  from = @spots[rank]
+  if move is :cross | :block and from is :on(_, place) and @spots.has(:in_gap(place)) {
+    return none
+  }
+
+  from.after(move)
+}
+
+pub fn Floor.legal_moves(self, rank: Size) -> List<Move> {
+  require rank < @spots.size
+
+  // Nobody can be boxed in.
+  claim result.size >= 2
+  claim every move in result { @destination(rank, move) is not none }
+
+  Move.all.filter(move => @destination(rank, move) is not none)
+}
+
+pub fn Floor.after(self, rank: Size, move: Move) -> Floor {
+  require rank < @spots.size, @destination(rank, move) is not none
+
+  // The rider ends up somewhere else, and nothing else moves.
+  claim result.riders == @riders and result.seats == @seats
+  claim every other in 0..@spots.size { (result.spots[other] == @spots[other]) == (other != rank) }
+
+  var next = copy self
+  next.spots[rank] = @destination(rank, move) else panic("the move is legal")
+  next
+}
+
+// The length of a rider's dash to the seat with this index.
+pub fn Floor.steps(self, rank: Size, seat: Size) -> Int {
+  require rank < @spots.size, seat < @seats.size
+
+  @spots[rank].steps_to(@seats[seat], @blocked_gaps())
+}

@@ -1,0 +1,36 @@
+import ./layouts { laid_out }
+
+test "a blocked gap can't be crossed or entered until the blocker leaves" {
+  open = laid_out([:on(:outer, 3), :on(:inner, 3)], [(:outer, 4)])
+  expect open.legal_moves(1) == [:left, :right, :cross, :block]
+
+  blocked = open.after(0, :block)
+  expect blocked.legal_moves(1) == [:left, :right]
+  expect blocked.legal_moves(0) == [:step_in, :step_out]
+  expect blocked.after(0, :step_in).legal_moves(1) == open.legal_moves(1)
+}
+
+test "a block lengthens a rival's dash" {
+  open = laid_out([:on(:outer, 3), :on(:inner, 3)], [(:outer, 4)])
+  expect (open.steps(0, 0), open.steps(1, 0)) == (1, 2)
+
+  blocked = open.after(0, :block)
+  expect (blocked.steps(0, 0), blocked.steps(1, 0)) == (2, 5)
+}
+
+test "the rings carry the animals past the riders" {
+  var floor = laid_out([:on(:outer, 1), :on(:inner, 1), :in_gap(3)], [(:outer, 1), (:inner, 1)])
+  floor.turn_rings()
+  expect floor == laid_out([:on(:outer, 1), :on(:inner, 1), :in_gap(3)], [(:outer, 3), (:inner, 4)])
+}
+
+test "animals start apart, and are shared evenly between the rings" (seed: u32) {
+  for count in 2..=max_riders {
+    var rng = random.new(seed)
+    floor = scatter(Rider.all[..count], edit rng)
+    outer = floor.seats.count(seat => seat.ring == :outer)
+    expect Set.of(floor.seats.map(seat => seat.place)).size == count - 1
+    expect (2 * outer - floor.seats.size).abs() <= 1
+    expect floor.blocked_gaps().is_empty()
+  }
+}
