@@ -1,0 +1,85 @@
+// One round, from the first beat until the music stops. Only this module can read the stopping
+// beat.
+import random
+import ./carousel { Move }
+import ./floor { Floor }
+
+pub const first_stop = 3
+pub const last_stop = 10
+pub const hints_each = 3
+pub type Beat = Int where 1 <= it <= last_stop
+
+pub type Round {
+  pub readonly floor: Floor,
+  pub readonly beat: Beat,
+  pub readonly to_move: Size?,  // A rank, or none once the music has stopped.
+  stop: Beat,
+  hints: List<List<Int>>,  // By rank, the beats that each rider was told are safe.
+}
+  claim @hints.size == @floor.riders.size
+  claim if @to_move is some(rank) { rank < @floor.riders.size }
+
+  // Every hint is true.
+  claim every hand in @hints { not hand.has(@stop) }
+
+  // The music stops on the stopping beat, neither before nor after.
+  claim first_stop <= @stop and @beat <= @stop
+  claim if @to_move is none { @beat == @stop }
+
+// Fixes the stopping beat, and deals each rider's hints from the other beats.
+pub fn Round.new(take floor: Floor, edit rng: random.Rng) -> Round {
+  claim result.floor == old floor and result.beat == 1 and result.to_move == 0
+
+  stop = rng.between(first_stop, last_stop)
+  possible = List.filled_by(last_stop - first_stop + 1, index => first_stop + index)
+  safe = possible.filter(beat => beat != stop)
+  var hints = List<List<Int>>()
+  for _ in floor.riders { hints.push(rng.sample(safe, hints_each).sorted()) }
+
+  Round { floor, beat: 1, to_move: 0, stop, hints }
+}
+
+// All that one rider knows.
+pub data View { floor: Floor, beat: Beat, rank: Size, hints: List<Int> }
+
+pub fn Round.view(self, rank: Size) -> View {
+  require rank < @floor.riders.size
+
+  // The music never stops on a beat that this rider was told is safe.
+  claim not result.hints.has(@stop)
+  claim if @to_move is none { not result.hints.has(result.beat) }
+
+  View { floor: @floor, beat: @beat, rank, hints: @hints[rank] }
+}
+
+// Makes the next rider's move. After the last rider's, the music stops or the rings turn.
+pub fn Round.play(edit self, move: Move) {
+  require @to_move is some(mover) and @floor.destination(mover, move) is not none
+  claim @stop == old @stop and @hints == old @hints and @floor.riders == old @floor.riders
+
+  // Every rider gets one turn on every beat, and ends it somewhere else.
+  claim if old @to_move is some(mover) {
+    @floor.spots[mover] != (old @floor).spots[mover]
+      and if mover + 1 < @floor.riders.size {
+        @to_move == mover + 1 and @beat == old @beat
+      } else if old @beat == @stop {
+        @to_move is none
+      } else {
+        @to_move == 0 and @beat == old @beat + 1
+      }
+  }
+
+  rank = @to_move else panic("the music is playing")
+  var floor = @floor.after(rank, move)
+  if rank + 1 < floor.riders.size {
+    @to_move = rank + 1
+  } else if @beat == @stop {
+    @to_move = none
+  } else {
+    floor.turn_rings()
+    @beat += 1
+    @to_move = 0
+  }
+
+  @floor = floor
+}

@@ -1,0 +1,44 @@
+import ./floor { Rider, scatter }
+
+fn dealt(seed: Int) -> Round {
+  var rng = random.new(seed)
+  Round.new(scatter(Rider.all[..4], edit rng), edit rng)
+}
+
+test "whatever riders do, the music stops on the same beat, which nobody was told is safe" (
+  seed: u32,
+  whims: u32,
+) {
+  var steady = dealt(seed), erratic = dealt(seed), rng = random.new(whims), turns = 0
+  while steady.to_move is not none { steady.play(:right) }
+  while erratic.to_move is some(rank) {
+    moves = erratic.floor.legal_moves(rank)
+    erratic.play(moves[rng.below(moves.size)])
+    turns += 1
+  }
+
+  expect erratic.beat == steady.beat
+  expect turns == 4 * erratic.beat
+  for rank in 0..4 {
+    hints = dealt(seed).view(rank).hints
+    expect Set.of(hints).size == 3
+    expect hints.all(beat => 3 <= beat <= 10 and beat != erratic.beat)
+  }
+}
+
+test "any beat from 3 to 10 may be the stop" {
+  stops = Set.of(List.filled_by(100, seed => Int(dealt(seed).stop)))
+  expect stops.keys().sorted() == [3, 4, 5, 6, 7, 8, 9, 10]
+}
+
+test "riders get different hints" { expect Set.of(dealt(1).hints).size > 1 }
+
+test "the rings turn once everyone has moved" {
+  var round = dealt(1)
+  seats = round.floor.seats
+  for _ in 0..3 { round.play(:left) }
+  expect round.floor.seats == seats
+
+  round.play(:left)
+  expect round.floor.seats == seats.map(seat => seat.turned())
+}
