@@ -23,6 +23,10 @@ pub fn Ring.other(self) -> Ring {
 // Where a rider can be.
 pub type Spot = on(Ring, Place) | in_gap(Place)
 
+pub const all_spots: List<Spot> = Ring.all.flat_map(
+  ring => List.filled_by(places, index => Spot.on(ring, index + 1))
+) + gaps.map(gap => Spot.in_gap(gap))
+
 pub type Move = left | right | cross | block | step_in | step_out
 
 // An animal, and where its ring has carried it.
@@ -57,6 +61,9 @@ pub fn Spot.after(self, move: Move) -> Spot? {
   }
 }
 
+// Everywhere that one move can lead, if no gap is blocked.
+pub fn Spot.neighbors(self) -> List<Spot> { Move.all.filter_map(move => @after(move)) }
+
 // The steps between two places, the shorter way around.
 fn steps_around(from: Place, to: Place) -> Int {
   apart = (from - to).abs()
@@ -77,4 +84,8 @@ pub fn Spot.steps_to(self, seat: Seat, blocked: [Place]) -> Int {
       routes.min() else panic("the rail has gaps")
     }
   }
+}
+
+pub fn Spot.steps_to_nearest(self, seats: [Seat], blocked: [Place]) -> Int {
+  seats.map(seat => @steps_to(seat, blocked)).min() else panic("there's always an animal")
 }

@@ -106,3 +106,7 @@ pub fn Floor.steps(self, rank: Size, seat: Size) -> Int {
 
   @spots[rank].steps_to(@seats[seat], @blocked_gaps())
 }
+
+pub fn Floor.steps_to_nearest(self, rank: Size) -> Int {
+  @spots[rank].steps_to_nearest(@seats, @blocked_gaps())
+}

@@ -1,0 +1,89 @@
+// How a computer rider chooses a move. It's given only a View, so it can't see the stopping beat or
+// anyone else's hints.
+import random
+import ./carousel { Move, Seat, Spot, all_spots }
+import ./dash
+import ./floor { Floor }
+import ./round { View, first_stop, last_stop }
+
+const imagined_endings = 12  // How often a rider imagines the rest of the beat, for each move.
+const recklessness = 0.3     // How often an imagined rider moves at random and not toward a seat.
+
+// Picks the move with the least chance of being left out, over every beat that may be the stop.
+pub fn choose(view: View, edit rng: random.Rng) -> Move {
+  claim view.floor.destination(view.rank, result) is not none
+
+  odds = stop_odds(view)
+  later = later_risks(view.floor.seats, odds[1..])
+  var moves = view.floor.legal_moves(view.rank)
+  rng.shuffle(edit moves)  // So that equal moves can't be predicted.
+  var risks = List<F64>()
+  for move in moves {
+    floor = view.floor.after(view.rank, move)
+    now = if odds[0] > 0.0 { odds[0] * risk_now(floor, view.rank, edit rng) } else { 0.0 }
+    risks.push(now + later[floor.spots[view.rank]])
+  }
+
+  moves[risks.find_min_by(risk => risk) else panic("there's always a move")]
+}
+
+// The chance that the music stops on each beat, from this one to the last.
+fn stop_odds(view: View) -> List<F64> {
+  weights = List.filled_by(last_stop - view.beat + 1, ahead => stop_weight(view, view.beat + ahead))
+  total = weights.sum()  // This isn't 0, since no hint names the real stop.
+  weights.map(weight => weight / total)
+}
+
+fn stop_weight(view: View, beat: Int) -> F64 {
+  if beat < first_stop or view.hints.has(beat) { 0.0 } else { 1.0 }
+}
+
+// The chance that a rider who has just moved is left out, if the music stops after this beat.
+fn risk_now(floor: Floor, rank: Size, edit rng: random.Rng) -> F64 {
+  var losses = 0
+  for _ in 0..imagined_endings {
+    var ending = copy floor
+    for other in rank + 1..floor.riders.size {
+      ending = ending.after(other, imagined_move(ending, other, edit rng))
+    }
+
+    if dash.settle(ending).left_out == rank { losses += 1 }
+  }
+
+  F64(losses) / F64(imagined_endings)
+}
+
+fn imagined_move(floor: Floor, rank: Size, edit rng: random.Rng) -> Move {
+  if not rng.chance(recklessness) { return toward_a_seat(floor, rank) }
+  rng.choice(floor.legal_moves(rank)) else panic("there's always a move")
+}
+
+fn toward_a_seat(floor: Floor, rank: Size) -> Move {
+  moves = floor.legal_moves(rank)
+  moves.min_by(move => floor.after(rank, move).steps_to_nearest(rank))
+    else panic("there's always a move")
+}
+
+// For each spot, the risk over the coming beats of the safest walk from there. `odds` starts with
+// the next beat.
+fn later_risks(seats: [Seat], odds: [F64]) -> Map<Spot, F64> {
+  chance = odds.first() else return Map.of(all_spots, spot => (spot, 0.0))
+  turned = seats.map(seat => seat.turned())
+  exposure = exposures(turned)
+  beyond = later_risks(turned, odds[1..])
+  Map.of(all_spots, spot => {
+    risks = spot.neighbors().map(next => chance * exposure[next] + beyond[next])
+    (spot, risks.min() else panic("there's always a move"))
+  })
+}
+
+// For each spot, the share of the floor that's nearer to a seat, with ties counted as half. This
+// stands in for the chance of losing on a beat when the others could be anywhere.
+fn exposures(seats: [Seat]) -> Map<Spot, F64> {
+  distances = all_spots.map(spot => spot.steps_to_nearest(seats, []))
+  Map.of(all_spots, spot => {
+    own = spot.steps_to_nearest(seats, [])
+    halves = distances.count(steps => steps < own) + distances.count(steps => steps <= own)
+    (spot, F64(halves) / F64(2 * distances.size))
+  })
+}

@@ -1,0 +1,61 @@
+import ./floor { Rider, scatter }
+import ./layouts { laid_out }
+import ./round { Round }
+
+fn chosen(view: View) -> Move {
+  var rng = random.new(1)
+  choose(view, edit rng)
+}
+
+// Ada moves last. The Camel is just ahead of her, and about to run away around the ring.
+fn chase(beat: Int, hints: [Int]) -> View {
+  View { floor: laid_out([:on(:outer, 8), :on(:outer, 4)], [(:outer, 6)]), beat, rank: 1, hints }
+}
+
+test "the odds are shared among the beats that may still be the stop" {
+  expect stop_odds(chase(6, [3, 4, 8])) == [0.25, 0.25, 0.0, 0.25, 0.25]
+  expect stop_odds(chase(1, [3, 4, 8]))[..5] == [0.0, 0.0, 0.0, 0.0, 0.2]
+}
+
+test "a rider chases a seat on a risky beat, and goes to meet it on a safe one" {
+  expect chosen(chase(7, [8, 9, 10])) == :right
+  expect chosen(chase(7, [7, 8, 9])) == :left
+}
+
+test "a rider blocks when only that wins the seat" {
+  floor = laid_out([:on(:inner, 3), :on(:outer, 3)], [(:outer, 3)])
+  expect chosen(View { floor, beat: 10, rank: 1, hints: [] }) == :block
+}
+
+type Style = aimless | greedy | without_hints | same
+
+// How many rounds of four riders you lose, if you play in this style against computer riders.
+fn losses(style: Style, rounds: Int) -> Int {
+  var lost = 0
+  for seed in 0..rounds {
+    var rng = random.new(seed), riders = copy Rider.all[..4]
+    rng.shuffle(edit riders)
+    var round = Round.new(scatter(riders, edit rng), edit rng)
+    while round.to_move is some(rank) {
+      view = round.view(rank)
+      round.play(match if riders[rank] == :you { style } else { Style.same } {
+        :aimless => rng.choice(view.floor.legal_moves(rank)) else panic("no move")
+        :greedy => toward_a_seat(view.floor, rank)
+        :without_hints => choose(View { ..view, hints: [] }, edit rng)
+        :same => choose(view, edit rng)
+      })
+    }
+
+    if riders[dash.settle(round.floor).left_out] == :you { lost += 1 }
+  }
+
+  lost
+}
+
+test "planning beats chasing the nearest seat, and hints are worth having" {
+  set_time_limit(120s)
+  uninformed = losses(:without_hints, 400)
+  expect losses(:same, 400) < uninformed
+  expect uninformed < losses(:greedy, 400)
+  expect uninformed < losses(:aimless, 400)
+}
