@@ -56,11 +56,18 @@ fn spread(count: Size, edit rng: random.Rng) -> List<(Ring, Place)> {
   List.filled_by(count, index => (Ring.all[(first_ring + index) % 2], Place(chosen[index])))
 }
 
-pub fn Floor.turn_rings(edit self) {
-  claim @riders == old @riders and @spots == old @spots
+// Between beats the rings turn, and the first rider in the order goes to the back.
+pub fn Floor.next_beat(self) -> Floor {
+  claim result.riders == @riders[1..] + [@riders[0]] and result.spots == @spots[1..] + [@spots[0]]
 
-  @seats = @seats.map(seat => seat.turned())
+  Floor {
+    riders: rotated(@riders),
+    spots: rotated(@spots),
+    seats: @seats.map(seat => seat.turned()),
+  }
 }
+
+fn rotated<T: Copy>(items: [T]) -> List<T> { items[1..] + [items[0]] }
 
 pub fn Floor.blocked_gaps(self) -> List<Place> {
   carousel.gaps.filter(gap => @spots.has(:in_gap(gap)))

@@ -18,10 +18,12 @@ test "a block lengthens a rival's dash" {
   expect (blocked.steps(0, 0), blocked.steps(1, 0)) == (2, 5)
 }
 
-test "the rings carry the animals past the riders" {
-  var floor = laid_out([:on(:outer, 1), :on(:inner, 1), :in_gap(3)], [(:outer, 1), (:inner, 1)])
-  floor.turn_rings()
-  expect floor == laid_out([:on(:outer, 1), :on(:inner, 1), :in_gap(3)], [(:outer, 3), (:inner, 4)])
+test "between beats the animals pass the riders, and the first rider goes to the back" {
+  floor = laid_out([:on(:outer, 1), :on(:inner, 1), :in_gap(3)], [(:outer, 1), (:inner, 1)])
+  next = floor.next_beat()
+  expect next.seats.map(seat => (seat.ring, seat.place)) == [(:outer, 3), (:inner, 4)]
+  expect next.riders == [:ada, :bram, :you]
+  expect next.spots == [:on(:inner, 1), :in_gap(3), :on(:outer, 1)]
 }
 
 test "animals start apart, and are shared evenly between the rings" (seed: u32) {

@@ -38,7 +38,7 @@ fn losses(style: Style, rounds: Int) -> Int {
     var round = Round.new(scatter(riders, edit rng), edit rng)
     while round.to_move is some(rank) {
       view = round.view(rank)
-      round.play(match if riders[rank] == :you { style } else { Style.same } {
+      round.play(match if view.floor.riders[rank] == :you { style } else { Style.same } {
         :aimless => rng.choice(view.floor.legal_moves(rank)) else panic("no move")
         :greedy => toward_a_seat(view.floor, rank)
         :without_hints => choose(View { ..view, hints: [] }, edit rng)
@@ -46,7 +46,7 @@ fn losses(style: Style, rounds: Int) -> Int {
       })
     }
 
-    if riders[dash.settle(round.floor).left_out] == :you { lost += 1 }
+    if round.floor.riders[dash.settle(round.floor).left_out] == :you { lost += 1 }
   }
 
   lost
@@ -58,4 +58,17 @@ test "planning beats chasing the nearest seat, and hints are worth having" {
   expect losses(:same, 400) < uninformed
   expect uninformed < losses(:greedy, 400)
   expect uninformed < losses(:aimless, 400)
+}
+
+test "no starting place in the order is much better than another" {
+  set_time_limit(120s)
+  var lost = Map<Rider, Int>()
+  for seed in 0..400 {
+    var rng = random.new(seed)
+    var round = Round.new(scatter(Rider.all[..4], edit rng), edit rng)
+    while round.to_move is some(rank) { round.play(choose(round.view(rank), edit rng)) }
+    lost.increment(round.floor.riders[dash.settle(round.floor).left_out])
+  }
+
+  for rider in Rider.all[..4] { expect 70 <= lost[rider] <= 130 }
 }

@@ -2,7 +2,7 @@
 // beat.
 import random
 import ./carousel { Move }
-import ./floor { Floor }
+import ./floor { Floor, Rider }
 
 pub const first_stop = 3
 pub const last_stop = 10
@@ -14,13 +14,12 @@ pub type Round {
   pub readonly beat: Beat,
   pub readonly to_move: Size?,  // A rank, or none once the music has stopped.
   stop: Beat,
-  hints: List<List<Int>>,  // By rank, the beats that each rider was told are safe.
+  hints: Map<Rider, List<Int>>,  // The beats that each rider was told are safe.
 }
-  claim @hints.size == @floor.riders.size
   claim if @to_move is some(rank) { rank < @floor.riders.size }
 
   // Every hint is true.
-  claim every hand in @hints { not hand.has(@stop) }
+  claim every _, hand in @hints { not hand.has(@stop) }
 
   // The music stops on the stopping beat, neither before nor after.
   claim first_stop <= @stop and @beat <= @stop
@@ -33,8 +32,8 @@ pub fn Round.new(take floor: Floor, edit rng: random.Rng) -> Round {
   stop = rng.between(first_stop, last_stop)
   possible = List.filled_by(last_stop - first_stop + 1, index => first_stop + index)
   safe = possible.filter(beat => beat != stop)
-  var hints = List<List<Int>>()
-  for _ in floor.riders { hints.push(rng.sample(safe, hints_each).sorted()) }
+  var hints = Map<Rider, List<Int>>()
+  for rider in floor.riders { hints[rider] = rng.sample(safe, hints_each).sorted() }
 
   Round { floor, beat: 1, to_move: 0, stop, hints }
 }
@@ -49,24 +48,25 @@ pub fn Round.view(self, rank: Size) -> View {
   claim not result.hints.has(@stop)
   claim if @to_move is none { not result.hints.has(result.beat) }
 
-  View { floor: @floor, beat: @beat, rank, hints: @hints[rank] }
+  View { floor: @floor, beat: @beat, rank, hints: @hints[@floor.riders[rank]] }
 }
 
 // Makes the next rider's move. After the last rider's, the music stops or the rings turn.
 pub fn Round.play(edit self, move: Move) {
   require @to_move is some(mover) and @floor.destination(mover, move) is not none
-  claim @stop == old @stop and @hints == old @hints and @floor.riders == old @floor.riders
+  claim @stop == old @stop and @hints == old @hints
+  claim is_permutation(@floor.riders, old @floor.riders)
 
-  // Every rider gets one turn on every beat, and ends it somewhere else.
+  // Every rider gets one turn on every beat, and has to move.
   claim if old @to_move is some(mover) {
-    @floor.spots[mover] != (old @floor).spots[mover]
-      and if mover + 1 < @floor.riders.size {
-        @to_move == mover + 1 and @beat == old @beat
-      } else if old @beat == @stop {
-        @to_move is none
-      } else {
-        @to_move == 0 and @beat == old @beat + 1
-      }
+    moved = (old @floor).after(mover, move)
+    if mover + 1 < moved.riders.size {
+      @floor == moved and @to_move == mover + 1 and @beat == old @beat
+    } else if old @beat == @stop {
+      @floor == moved and @to_move is none
+    } else {
+      @floor == moved.next_beat() and @to_move == 0 and @beat == old @beat + 1
+    }
   }
 
   rank = @to_move else panic("the music is playing")
@@ -76,7 +76,7 @@ pub fn Round.play(edit self, move: Move) {
   } else if @beat == @stop {
     @to_move = none
   } else {
-    floor.turn_rings()
+    floor = floor.next_beat()
     @beat += 1
     @to_move = 0
   }

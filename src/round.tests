@@ -31,7 +31,7 @@ test "any beat from 3 to 10 may be the stop" {
   expect stops.keys().sorted() == [3, 4, 5, 6, 7, 8, 9, 10]
 }
 
-test "riders get different hints" { expect Set.of(dealt(1).hints).size > 1 }
+test "riders get different hints" { expect Set.of(dealt(1).hints.values()).size > 1 }
 
 test "the rings turn once everyone has moved" {
   var round = dealt(1)
