@@ -9,6 +9,10 @@ import ./round { View, first_stop, last_stop }
 const imagined_endings = 12  // How often a rider imagines the rest of the beat, for each move.
 const recklessness = 0.3     // How often an imagined rider moves at random and not toward a seat.
 
+// What each unworried rival does to a beat's weight. Among computer riders, the music stops about
+// this much less often on a beat with a tell. It's above 0 because a tell may be a bluff.
+const tell_discount = 0.3
+
 // Picks the move with the least chance of being left out, over every beat that may be the stop.
 pub fn choose(view: View, edit rng: random.Rng) -> Move {
   claim view.floor.destination(view.rank, result) is not none
@@ -35,7 +39,9 @@ fn stop_odds(view: View) -> List<F64> {
 }
 
 fn stop_weight(view: View, beat: Int) -> F64 {
-  if beat < first_stop or view.hints.has(beat) { 0.0 } else { 1.0 }
+  if beat < first_stop or view.hints.has(beat) { return 0.0 }
+  me = view.floor.riders[view.rank]
+  tell_discount.powi(view.tells.count(seen => seen.beat == beat and seen.rider != me))
 }
 
 // The chance that a rider who has just moved is left out, if the music stops after this beat.

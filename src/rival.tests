@@ -1,6 +1,7 @@
 import ./floor { Rider, scatter }
 import ./layouts { laid_out }
 import ./round { Round }
+import ./tell { Tell }
 
 fn chosen(view: View) -> Move {
   var rng = random.new(1)
@@ -22,12 +23,30 @@ test "a rider chases a seat on a risky beat, and goes to meet it on a safe one" 
   expect chosen(chase(7, [7, 8, 9])) == :left
 }
 
+test "a beat seems less likely when a rival is unworried about it, but never impossible" {
+  view = chase(9, [])
+  expect stop_odds(View { ..view, tells: [Tell { rider: :you, beat: 9 }] })
+    == [0.3 / 1.3, 1.0 / 1.3]
+  expect stop_odds(View { ..view, tells: [Tell { rider: :ada, beat: 9 }] }) == [0.5, 0.5]
+}
+
+test "a bluff can lure a rider away from the seat" {
+  // Only beats 8 and 10 are left. Chasing the Camel suits 8, and going to meet it suits 10.
+  view = View {
+    ..chase(7, [7, 9]),
+    floor: laid_out([:on(:outer, 8), :on(:outer, 2)], [(:outer, 5)]),
+  }
+
+  expect chosen(View { ..view, tells: [Tell { rider: :you, beat: 10 }] }) == :right
+  expect chosen(View { ..view, tells: [Tell { rider: :you, beat: 8 }] }) == :left
+}
+
 test "a rider blocks when only that wins the seat" {
   floor = laid_out([:on(:inner, 3), :on(:outer, 3)], [(:outer, 3)])
   expect chosen(View { floor, beat: 10, rank: 1, hints: [] }) == :block
 }
 
-type Style = aimless | greedy | without_hints | same
+type Style = aimless | greedy | without_hints | without_tells | same
 
 // How many rounds of four riders you lose, if you play in this style against computer riders.
 fn losses(style: Style, rounds: Int) -> Int {
@@ -42,6 +61,7 @@ fn losses(style: Style, rounds: Int) -> Int {
         :aimless => rng.choice(view.floor.legal_moves(rank)) else panic("no move")
         :greedy => toward_a_seat(view.floor, rank)
         :without_hints => choose(View { ..view, hints: [] }, edit rng)
+        :without_tells => choose(View { ..view, tells: [] }, edit rng)
         :same => choose(view, edit rng)
       })
     }
@@ -63,12 +83,12 @@ test "planning beats chasing the nearest seat, and hints are worth having" {
 test "no starting place in the order is much better than another" {
   set_time_limit(120s)
   var lost = Map<Rider, Int>()
-  for seed in 0..400 {
+  for seed in 0..1200 {
     var rng = random.new(seed)
     var round = Round.new(scatter(Rider.all[..4], edit rng), edit rng)
     while round.to_move is some(rank) { round.play(choose(round.view(rank), edit rng)) }
     lost.increment(round.floor.riders[dash.settle(round.floor).left_out])
   }
 
-  for rider in Rider.all[..4] { expect 70 <= lost[rider] <= 130 }
+  for rider in Rider.all[..4] { expect 240 <= lost[rider] <= 360 }
 }

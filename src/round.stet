@@ -3,6 +3,7 @@
 import random
 import ./carousel { Move }
 import ./floor { Floor, Rider }
+import ./tell { Tell }
 
 pub const first_stop = 3
 pub const last_stop = 10
@@ -12,7 +13,8 @@ pub type Beat = Int where 1 <= it <= last_stop
 pub type Round {
   pub readonly floor: Floor,
   pub readonly beat: Beat,
-  pub readonly to_move: Size?,  // A rank, or none once the music has stopped.
+  pub readonly to_move: Size?,     // A rank, or none once the music has stopped.
+  pub readonly tells: List<Tell>,  // Oldest first, with no repeats.
   stop: Beat,
   hints: Map<Rider, List<Int>>,  // The beats that each rider was told are safe.
 }
@@ -35,11 +37,11 @@ pub fn Round.new(take floor: Floor, edit rng: random.Rng) -> Round {
   var hints = Map<Rider, List<Int>>()
   for rider in floor.riders { hints[rider] = rng.sample(safe, hints_each).sorted() }
 
-  Round { floor, beat: 1, to_move: 0, stop, hints }
+  Round { floor, beat: 1, to_move: 0, tells: [], stop, hints }
 }
 
 // All that one rider knows.
-pub data View { floor: Floor, beat: Beat, rank: Size, hints: List<Int> }
+pub data View { floor: Floor, beat: Beat, rank: Size, hints: List<Int>, tells: List<Tell> = [] }
 
 pub fn Round.view(self, rank: Size) -> View {
   require rank < @floor.riders.size
@@ -48,7 +50,7 @@ pub fn Round.view(self, rank: Size) -> View {
   claim not result.hints.has(@stop)
   claim if @to_move is none { not result.hints.has(result.beat) }
 
-  View { floor: @floor, beat: @beat, rank, hints: @hints[@floor.riders[rank]] }
+  View { floor: @floor, beat: @beat, rank, hints: @hints[@floor.riders[rank]], tells: @tells }
 }
 
 // Makes the next rider's move. After the last rider's, the music stops or the rings turn.
@@ -70,6 +72,10 @@ pub fn Round.play(edit self, move: Move) {
   }
 
   rank = @to_move else panic("the music is playing")
+  for seen in tell.given_by(@floor, @beat, rank, move) {
+    if first_stop <= seen.beat <= last_stop { _ = @tells.push_unique(seen) }
+  }
+
   var floor = @floor.after(rank, move)
   if rank + 1 < floor.riders.size {
     @to_move = rank + 1

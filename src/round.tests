@@ -1,4 +1,5 @@
 import ./floor { Rider, scatter }
+import ./layouts { laid_out }
 
 fn dealt(seed: Int) -> Round {
   var rng = random.new(seed)
@@ -41,4 +42,11 @@ test "the rings turn once everyone has moved" {
 
   round.play(:left)
   expect round.floor.seats == seats.map(seat => seat.turned())
+}
+
+test "everyone sees a tell, unless it's about a beat that's safe anyway" {
+  var rng = random.new(1)
+  var round = Round.new(laid_out([:on(:outer, 4), :on(:inner, 1)], [(:outer, 5)]), edit rng)
+  round.play(:left)
+  expect round.view(1).tells == [Tell { rider: :you, beat: 3 }]
 }

@@ -1,0 +1,26 @@
+import ./layouts { laid_out }
+
+// The Camel is two places ahead of you, and running away.
+fn chase() -> Floor { laid_out([:on(:outer, 4), :on(:outer, 8)], [(:outer, 6)]) }
+
+test "the outlook follows the turning rings" {
+  expect outlook(chase().after(0, :right), 0) == [1, 2, 3]
+  expect outlook(chase().after(0, :left), 0) == [3, 4, 3]
+}
+
+test "walking away from a seat is noticed" {
+  expect given_by(chase(), 5, 0, :left)
+    == [Tell { rider: :you, beat: 5 }, Tell { rider: :you, beat: 6 }]
+}
+
+test "being far from a seat says nothing if it can't be helped" {
+  expect given_by(chase(), 5, 0, :right).is_empty()
+
+  opposite = laid_out([:on(:outer, 1), :on(:inner, 1)], [(:outer, 7)])
+  expect given_by(opposite, 5, 0, each(Move.left, :right)).all(seen => seen.beat != 5)
+}
+
+test "straying says nothing about this beat if the seat is won anyway" {
+  unopposed = laid_out([:on(:outer, 4), :on(:inner, 1)], [(:outer, 6)])
+  expect given_by(unopposed, 5, 0, :left) == [Tell { rider: :you, beat: 6 }]
+}
