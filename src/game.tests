@@ -1,0 +1,16 @@
+test "one rider leaves each round until one remains" (count: RiderCount, seed: u32) {
+  var game = Game.new(count), rng = random.new(seed), gone = List<Rider>()
+  while game.winner() is none {
+    var round = game.deal(edit rng)
+    expect round.floor.seats.size == count - gone.size - 1
+    while round.to_move is some(rank) {
+      moves = round.floor.legal_moves(rank)
+      round.play(moves[rng.below(moves.size)])
+    }
+
+    gone.push(round.floor.riders[game.finish(round).left_out])
+    expect Set.of(game.riders + gone) == Set.of(Rider.all[..count])
+  }
+
+  expect gone.size == count - 1
+}
