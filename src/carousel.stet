@@ -27,7 +27,15 @@ pub const all_spots: List<Spot> = Ring.all.flat_map(
   ring => List.filled_by(places, index => Spot.on(ring, index + 1))
 ) + gaps.map(gap => Spot.in_gap(gap))
 
-pub type Move = left | right | cross | block | step_in | step_out
+// The word is what a player types. Each begins with a different letter.
+pub table Move | word: Str {
+  left         | "left"
+  right        | "right"
+  cross        | "cross"
+  block        | "block"
+  step_in      | "in"
+  step_out     | "out"
+}
 
 // An animal, and where its ring has carried it.
 pub data Seat { animal: Animal, ring: Ring, place: Place }

@@ -1,0 +1,155 @@
+// What the player is told. Nothing here is given the stopping beat or another rider's hints.
+import ./board
+import ./carousel { Move, Spot }
+import ./dash { Seating }
+import ./floor { Floor, Rider }
+import ./round { View, first_stop, last_stop }
+import ./tell { Tell }
+
+// A rider as a sentence's subject, with the form of the verb that agrees.
+fn doing(rider: Rider, you_form: Str, other_form: Str) -> Text {
+  "{rider.title} {if rider is :you { you_form } else { other_form }}"
+}
+
+fn listed(items: [Text]) -> Text {
+  if items.size <= 1 { return items.join("") }
+  "{items[..items.size - 1].join(", ")} and {items[items.size - 1]}"
+}
+
+fn beats(numbers: [Int]) -> Text {
+  "{if numbers.size == 1 { "beat" } else { "beats" }} {listed(numbers.map(beat => "{beat}"))}"
+}
+
+fn located(spot: Spot) -> Text {
+  match spot {
+    :on(ring, place) => "{ring.name} {place}"
+    :in_gap(place) => "gap {place}"
+  }
+}
+
+fn order(floor: Floor) -> Text {
+  "Order for moves and ties: {floor.riders.map(rider => rider.title).join(", ")}"
+}
+
+pub fn round_title(number: Int, floor: Floor) -> Text {
+  animals = floor.seats.size.with_noun("animal", "animals")
+  "=== Round {number}: {floor.riders.size} riders, {animals} ==="
+}
+
+pub fn whisper(view: View) -> Text {
+  "The organist whispers to you: \"It won't stop on {beats(view.hints)}.\""
+}
+
+// Reports a move that was made from this floor, and what it gave away.
+pub fn moved(floor: Floor, rank: Size, move: Move, tells: [Tell]) -> Text {
+  rider = floor.riders[rank]
+  action = match move {
+    :left | :right | :step_in | :step_out => "{doing(rider, "step", "steps")} {move.word} to"
+    :cross => "{doing(rider, "cross", "crosses")} to"
+    :block => doing(rider, "block", "blocks")
+  }
+
+  sentence = "{action} {located(floor.after(rank, move).spots[rank])}"
+  if tells.is_empty() { return "{sentence}." }
+  "{sentence}, looking unworried about {beats(tells.map(seen => seen.beat))}."
+}
+
+// Everything that the player needs in order to choose a move.
+pub fn turn(view: View) -> List<Text> {
+  var lines: List<Text> = [""]
+  lines += board.draw(view.floor)
+  lines += ["", order(view.floor), prospects(view)]
+  if unworried(view) is some(line) { lines.push(line) }
+  lines + menu(view)
+}
+
+fn possible_stops(view: View) -> List<Int> {
+  from = max(view.beat, first_stop)
+  List
+    .filled_by(last_stop - from + 1, index => from + index)
+    .filter(beat => not view.hints.has(beat))
+}
+
+fn prospects(view: View) -> Text {
+  stops = possible_stops(view)
+  if stops == [view.beat] { return "The music WILL stop on this beat." }
+  now = if stops.has(view.beat) { "This beat is RISKY." } else { "This beat is safe." }
+  "{now} Possible stops: {stops.map(beat => "{beat}").join(" ")}"
+}
+
+// The rivals' tells about beats that the player still has to fear.
+fn unworried(view: View) -> Text? {
+  notes = possible_stops(view).filter_map(beat => {
+    tells = view.tells.filter(seen => seen.beat == beat and seen.rider != :you)
+    names = tells.map(seen => "{seen.rider.title}")
+    if names.is_empty() { none } else { some("{listed(names)} about {beat}") }
+  })
+
+  if notes.is_empty() { none } else { "Looking unworried: {notes.join("; ")}" }
+}
+
+fn menu(view: View) -> List<Text> {
+  shown_beats = min(tell.outlook_beats, last_stop - view.beat + 1)
+  headings = List.filled_by(shown_beats, ahead => "beat {view.beat + ahead}")
+  var lines: List<Text> = [
+    menu_row("", "", ["fewest steps to a seat"], ""),
+    menu_row("move", "to", headings, "as things stand"),
+  ]
+  for move in view.floor.legal_moves(view.rank) {
+    floor = view.floor.after(view.rank, move)
+    steps = tell.outlook(floor, view.rank)[..shown_beats].map(count => "  {count}")
+    won = dash.settle(floor).dashes.first_where(each => each.rank == view.rank)?.seat
+    fate = if won is some(seat) {
+      "you get the {floor.seats[seat].animal.title}"
+    } else {
+      "NO SEAT"
+    }
+
+    lines.push(menu_row(move.word, located(floor.spots[view.rank]), steps, fate))
+  }
+
+  lines
+}
+
+fn menu_row(move: Str, to: Str, by_beat: [Text], fate: Str) -> Text {
+  columns = by_beat.map(cell => cell.pad_end(9)).join("")
+  "  {move.pad_end(7)}{to.pad_end(10)}{columns}{fate}".trim_end()
+}
+
+pub fn question(view: View) -> Text {
+  words = view.floor.legal_moves(view.rank).map(move => move.word)
+  "Your move? ({words.join(", ")}, help, quit)"
+}
+
+// Shows the floor as the music stopped, and each dash in the order that it was settled.
+pub fn scramble(floor: Floor, beat: Int, seating: Seating) -> List<Text> {
+  var lines: List<Text> = ["", "*** The music stops on beat {beat}! ***", ""]
+  lines += board.draw(floor)
+  lines += ["", order(floor)]
+  for at, won in seating.dashes {
+    rider = floor.riders[won.rank]
+    action = if won.steps == 0 {
+      "{doing(rider, "hop", "hops")} straight onto"
+    } else {
+      "{doing(rider, "dash", "dashes")} {won.steps.with_noun("step", "steps")} to"
+    }
+
+    lines.push("  {action} the {floor.seats[won.seat].animal.title}{tie(floor, seating, at)}.")
+  }
+
+  loser = floor.riders[seating.left_out]
+  lines.push("{doing(loser, "are", "is")} left without a seat, and out of the game.")
+  lines
+}
+
+// Names the riders still on foot who were just as close to the animal that dash `at` won.
+fn tie(floor: Floor, seating: Seating, at: Size) -> Text {
+  won = seating.dashes[at]
+  on_foot = seating.dashes[at + 1..].map(later => later.rank) + [seating.left_out]
+  level = on_foot.filter(rank => floor.steps(rank, won.seat) == won.steps)
+  names =
+    level.map(rank => if floor.riders[rank] is :you { "you" } else { "{floor.riders[rank].title}" })
+  if names.is_empty() { "" } else { ", winning a tie with {listed(names)}" }
+}
+
+pub fn victory(winner: Rider) -> Text { "{doing(winner, "win", "wins")}, as the last rider left!" }

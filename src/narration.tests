@@ -1,0 +1,52 @@
+import ./layouts { laid_out }
+
+fn trio() -> Floor {
+  laid_out([:on(:outer, 3), :on(:outer, 5), :on(:inner, 8)], [(:outer, 4), (:inner, 8)])
+}
+
+fn seen_on(beat: Int, tells: [Tell] = []) -> View {
+  View { floor: trio(), beat, rank: 0, hints: [4, 7, 10], tells }
+}
+
+test "the player is told their hints, and which beats may still be the stop" {
+  expect whisper(seen_on(1)).contains("won't stop on beats 4, 7 and 10.")
+  expect prospects(seen_on(1)) == "This beat is safe. Possible stops: 3 5 6 8 9"
+  expect prospects(seen_on(6)) == "This beat is RISKY. Possible stops: 6 8 9"
+  expect prospects(seen_on(7)) == "This beat is safe. Possible stops: 8 9"
+  expect prospects(seen_on(9)) == "The music WILL stop on this beat."
+}
+
+test "only rivals' tells about possible stops are recalled" {
+  tells = [(Rider.ada, 3), (:ada, 6), (:bram, 6), (:bram, 7), (:you, 5)].map(
+    ((rider, beat)) => Tell { rider, beat }
+  )
+  expect unworried(seen_on(5, tells)) == "Looking unworried: Ada and Bram about 6"
+  expect unworried(seen_on(7, tells)) is none
+}
+
+test "a move is reported with its tells" {
+  expect moved(trio(), 0, :block, []) == "You block gap 3."
+  expect moved(trio(), 0, :cross, []) == "You cross to inner 3."
+  expect moved(trio(), 1, :right, [Tell { rider: :ada, beat: 5 }])
+    == "Ada steps right to outer 6, looking unworried about beat 5."
+}
+
+test "the menu previews each legal move, up to the last beat" {
+  expect menu(seen_on(9)) == [
+    "                   fewest steps to a seat",
+    "  move   to        beat 9   beat 10  as things stand",
+    "  left   outer 2     2        3      NO SEAT",
+    "  right  outer 4     0        1      you get the Camel",
+    "  cross  inner 3     2        3      NO SEAT",
+    "  block  gap 3       2        3      NO SEAT",
+  ]
+}
+
+test "the dash is told in order, with its ties" {
+  expect scramble(trio(), 5, dash.settle(trio())).last_items(4) == [
+    "Order for moves and ties: You, Ada, Bram",
+    "  Bram hops straight onto the Horse.",
+    "  You dash 1 step to the Camel, winning a tie with Ada.",
+    "Ada is left without a seat, and out of the game.",
+  ]
+}
