@@ -153,3 +153,13 @@ fn tie(floor: Floor, seating: Seating, at: Size) -> Text {
 }
 
 pub fn victory(winner: Rider) -> Text { "{doing(winner, "win", "wins")}, as the last rider left!" }
+
+// Why a move that isn't legal can't be made from this spot.
+pub fn refusal(from: Spot, move: Move) -> Str {
+  match from {
+    :in_gap(_) => "You have to leave the gap: in or out."
+    :on(_, _) if move is :step_in | :step_out => "You aren't in a gap. To change rings, cross."
+    :on(_, place) if carousel.gaps.has(place) => "Someone is blocking that gap."
+    :on(_, _) => "There's no gap here."
+  }
+}

@@ -50,3 +50,10 @@ test "the dash is told in order, with its ties" {
     "Ada is left without a seat, and out of the game.",
   ]
 }
+
+test "a refusal gives its reason" {
+  expect refusal(:in_gap(3), :block).contains("leave the gap")
+  expect refusal(:on(:outer, 3), :step_in).contains("aren't in a gap")
+  expect refusal(:on(:outer, 3), :cross).contains("blocking")
+  expect refusal(:on(:outer, 4), :cross).contains("no gap here")
+}

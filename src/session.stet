@@ -1,0 +1,87 @@
+// Plays a game with the person at the terminal, a line at a time.
+import io
+import random
+import ./carousel { Move }
+import ./game { Game, RiderCount }
+import ./narration
+import ./rival
+import ./round { Round, View }
+
+const help: Str = embed "help.txt"
+
+// The player typed "quit", or their input ended.
+pub type Quit {}
+
+pub fn play(count: RiderCount, seed: u64) {
+  var game = Game.new(count), rng = random.new(seed), input = io.stdin()
+  print_lines(["MUSICAL CAROUSEL SEATS", "", help.trim_end()])
+  for number in 1..count {
+    if number > 1 {
+      verb = if game.riders.has(:you) { "play" } else { "watch" }
+      _ = ask("Press Enter to {verb} round {number}, or type quit.", edit input)
+    }
+
+    var round = game.deal(edit rng)
+    print_lines(["", narration.round_title(number, round.floor)])
+    play_music(edit round, edit rng, edit input)
+    print_lines(narration.scramble(round.floor, round.beat, game.finish(round)))
+    Console.print("")
+  }
+
+  Console.print(narration.victory(game.winner() else panic("one rider leaves each round")))
+}
+
+fn play_music(edit round: Round, edit rng: random.Rng, edit input: io.Reader) {
+  claim is_permutation(round.floor.riders, old round.floor.riders)
+
+  if round.floor.riders.find(:you) is some(rank) {
+    Console.print(narration.whisper(round.view(rank)))
+  }
+
+  while round.to_move is some(rank) {
+    view = round.view(rank)
+    if rank == 0 { print_lines(["", "--- Beat {view.beat} ---"]) }
+    move = if view.floor.riders[rank] is :you {
+      ask_move(view, edit input)
+    } else {
+      rival.choose(view, edit rng)
+    }
+
+    round.play(move)
+    Console.print(narration.moved(view.floor, rank, move, round.tells[view.tells.size..]))
+  }
+}
+
+fn ask_move(view: View, edit input: io.Reader) -> Move {
+  claim if succeeds { view.floor.destination(view.rank, result) is not none }
+
+  print_lines(narration.turn(view))
+  loop {
+    answer = ask(narration.question(view), edit input)
+    named = Move.all.first_where(move => means(answer, move.word)) else {
+      Console.print("That isn't a move, and you can't stand still.")
+      continue
+    }
+
+    if view.floor.destination(view.rank, named) is not none { return named }
+    Console.print(narration.refusal(view.floor.spots[view.rank], named))
+  }
+}
+
+// Returns the next answer that isn't "help" or "quit", in lower case.
+fn ask(question: Str, edit input: io.Reader) -> Text {
+  loop {
+    Console.print(question)
+    line = input.read_line() else fail Quit {}
+    answer = line.utf8_lossy().trim().lower_ascii()
+    if means(answer, "quit") { fail Quit {} }
+    if not means(answer, "help") { return answer }
+    Console.print(help)
+  }
+}
+
+fn means(answer: Str, word: Str) -> Bool { answer == word or answer == word.first_bytes(1) }
+
+fn print_lines(lines: [Text]) {
+  for line in lines { Console.print(line) }
+}
