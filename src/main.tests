@@ -98,3 +98,12 @@ test "options out of range are refused" with scenarios {
   options = each("--riders 1", "--riders 7", "--seed -1", "--seed x")
   with_tool(() => { expect run_command(options).exit_code == 2 })
 }
+
+test "you're told when a rival acts on your calm, and only after you've shown it" with scenarios {
+  with_tool(() => {
+    output = run_command("--seed 9", input: "right\nright\n").stdout
+    (before, after) = output.cut_text("Ada notices how calm you look")
+    expect after is not none
+    expect before.contains("You step right to outer 8, looking unworried about beat 3.")
+  })
+}

@@ -54,6 +54,10 @@ pub fn moved(floor: Floor, rank: Size, move: Move, tells: [Tell]) -> Text {
   "{sentence}, looking unworried about {beats(tells.map(seen => seen.beat))}."
 }
 
+pub fn swayed(rider: Rider) -> Text {
+  "{rider.title} notices how calm you look, and changes course."
+}
+
 // Everything that the player needs in order to choose a move.
 pub fn turn(view: View) -> List<Text> {
   var lines: List<Text> = [""]

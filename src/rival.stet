@@ -3,7 +3,7 @@
 import random
 import ./carousel { Move, Seat, Spot, all_spots }
 import ./dash
-import ./floor { Floor }
+import ./floor { Floor, Rider }
 import ./round { View, first_stop, last_stop }
 
 const imagined_endings = 12  // How often a rider imagines the rest of the beat, for each move.
@@ -29,6 +29,14 @@ pub fn choose(view: View, edit rng: random.Rng) -> Move {
   }
 
   moves[risks.find_min_by(risk => risk) else panic("there's always a move")]
+}
+
+// Whether the move that `choose` would make with this generator is due to one rider's tells.
+pub fn is_swayed_by(rider: Rider, view: View, rng: random.Rng) -> Bool {
+  other_tells = view.tells.filter(seen => seen.rider != rider)
+  if other_tells.size == view.tells.size { return false }
+  var noticing = copy rng, ignoring = copy rng
+  choose(view, edit noticing) != choose(View { ..view, tells: other_tells }, edit ignoring)
 }
 
 // The chance that the music stops on each beat, from this one to the last.

@@ -1,4 +1,4 @@
-import ./floor { Rider, scatter }
+import ./floor { scatter }
 import ./layouts { laid_out }
 import ./round { Round }
 import ./tell { Tell }
@@ -39,6 +39,11 @@ test "a bluff can lure a rider away from the seat" {
 
   expect chosen(View { ..view, tells: [Tell { rider: :you, beat: 10 }] }) == :right
   expect chosen(View { ..view, tells: [Tell { rider: :you, beat: 8 }] }) == :left
+
+  // Only the bluff that changes her move counts as swaying her.
+  bluffed = View { ..view, tells: [Tell { rider: :you, beat: each(8, 10) }] }
+  expect is_swayed_by(:you, bluffed, random.new(1)) == (chosen(bluffed) != chosen(view))
+  expect not is_swayed_by(:bram, bluffed, random.new(1))
 }
 
 test "a rider blocks when only that wins the seat" {

@@ -44,12 +44,20 @@ fn play_music(edit round: Round, edit rng: random.Rng, edit input: io.Reader) {
     move = if view.floor.riders[rank] is :you {
       ask_move(view, edit input)
     } else {
-      rival.choose(view, edit rng)
+      rival_move(view, edit rng)
     }
 
     round.play(move)
     Console.print(narration.moved(view.floor, rank, move, round.tells[view.tells.size..]))
   }
+}
+
+fn rival_move(view: View, edit rng: random.Rng) -> Move {
+  if rival.is_swayed_by(:you, view, rng) {
+    Console.print(narration.swayed(view.floor.riders[view.rank]))
+  }
+
+  rival.choose(view, edit rng)
 }
 
 fn ask_move(view: View, edit input: io.Reader) -> Move {
