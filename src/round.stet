@@ -20,7 +20,8 @@ pub type Round {
 }
   claim if @to_move is some(rank) { rank < @floor.riders.size }
 
-  // Every hint is true.
+  // Every rider has hints, and every hint is true.
+  claim every rider in @floor.riders { @hints.has(rider) }
   claim every _, hand in @hints { not hand.has(@stop) }
 
   // The music stops on the stopping beat, neither before nor after.
@@ -51,6 +52,13 @@ pub fn Round.view(self, rank: Size) -> View {
   claim if @to_move is none { not result.hints.has(result.beat) }
 
   View { floor: @floor, beat: @beat, rank, hints: @hints[@floor.riders[rank]], tells: @tells }
+}
+
+// A view is the same whatever the stopping beat is, and whatever the others were told.
+pub proof fn view_keeps_secrets(a: Round, b: Round, rank: Size) {
+  require a.floor == b.floor, a.beat == b.beat, a.tells == b.tells, rank < a.floor.riders.size
+  require a.hints.get(a.floor.riders[rank]) == b.hints.get(a.floor.riders[rank])
+  claim a.view(rank) == b.view(rank)
 }
 
 // Makes the next rider's move. After the last rider's, the music stops or the rings turn.
