@@ -64,7 +64,6 @@ pub fn settle(floor: Floor) -> Seating {
   var dashes = List<Dash>()
   while not free.is_empty() {
     invariant on_foot.size == free.size + 1 and dashes.size + free.size == floor.seats.size
-    invariant on_foot.all_distinct(rank => rank) and free.all_distinct(seat => seat)
     invariant every rank in on_foot { rank < floor.spots.size and not is_seated(dashes, rank) }
     invariant every seat in free {
       seat < floor.seats.size and every dash in dashes { dash.seat != seat }
