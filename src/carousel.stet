@@ -1,7 +1,5 @@
 // The carousel's shape: two rings of numbered places, and a rail between them with a few gaps.
 
-import arrays
-
 pub const places = 12
 pub type Place = Int where 1 <= it <= places
 pub const gaps: [Place; 4] = [3, 6, 9, 12]
@@ -84,7 +82,7 @@ pub fn Spot.steps_to(self, seat: Seat, blocked: [Place]) -> Int {
     :in_gap(place) => 1 + steps_around(place, seat.place)
     :on(ring, place) if ring == seat.ring => steps_around(place, seat.place)
     :on(_, place) => {
-      routes = arrays.map(gaps, gap => {
+      routes = gaps.map(gap => {
         crossing = if blocked.has(gap) { 1 + squeeze_steps } else { 1 }
         steps_around(place, gap) + crossing + steps_around(gap, seat.place)
       })
