@@ -16,3 +16,17 @@
 5. Every hint is true: the music never stops on a beat that I was told is safe.
 6. Nobody stands still, and nobody is ever left without a move.
 7. Computer riders don't cheat: they know only their own hints and what everyone can see.
+
+## Other rules
+- Riders may share a place on a ring, but a gap holds only one.
+- A block lasts until the blocker's next move. A blocker's own dash starts with a step to either ring.
+- A rider who is beaten to one animal dashes for another, measured from where they stood.
+- A rider who is equally near two free animals takes the first in the alphabet.
+- Each round draws a new order, new starting places and new hints, and shares the animals evenly
+  between the rings.
+- A rider looks unworried about this beat if their move leaves them seatless as things stand, when
+  another would have put them nearer and in a seat. They look unworried about either of the next two
+  beats if another move could have got them at least two steps nearer by then.
+- Each tell is announced once, and only for beats 3 to 10. You're told when yours changes a rival's move.
+- Once you're out, you can watch the remaining rounds, with no hints.
+- A wrong answer costs no turn. The end of the input counts as quitting, which exits with 0.
