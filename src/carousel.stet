@@ -1,4 +1,5 @@
 // The carousel's shape: two rings of numbered places, and a rail between them with a few gaps.
+part shortest_walk
 
 pub const places = 12
 pub type Place = Int where 1 <= it <= places
@@ -49,12 +50,22 @@ pub table Animal | title: Str {
 fn shifted(place: Place, steps: Int) -> Place { (place - 1 + steps).floor_mod(places) + 1 }
 
 // Where this seat will be on the next beat.
-pub fn Seat.turned(self) -> Seat { Seat { ..self, place: shifted(@place, @ring.speed) } }
+pub fn Seat.turned(self) -> Seat {
+  claim result.animal == @animal and result.ring == @ring
+  claim is_right_of(result.place, @place, if @ring is :outer { 2 } else { 3 })
+
+  Seat { ..self, place: shifted(@place, @ring.speed) }
+}
+
+spec fn is_right_of(to: Place, from: Place, steps: Int) -> Bool {
+  to == from + steps or to == from + steps - 12
+}
 
 // Where a move leads, or none if the carousel's shape doesn't allow it from here.
 pub fn Spot.after(self, move: Move) -> Spot? {
   // No move amounts to standing still.
   claim result != self
+  claim every to: Spot { (result == to) == leads_to(self, move, to) }
 
   match (self, move) {
     (:on(ring, place), :left) => :on(ring, shifted(place, -1))
@@ -64,6 +75,22 @@ pub fn Spot.after(self, move: Move) -> Spot? {
     (:in_gap(place), :step_in) => :on(:inner, place)
     (:in_gap(place), :step_out) => :on(:outer, place)
     else => none
+  }
+}
+
+// The moves, as the game's help describes them.
+pub spec fn leads_to(from: Spot, move: Move, to: Spot) -> Bool {
+  match (from, to) {
+    (:on(ring, place), :on(new_ring, new_place)) => if ring == new_ring {
+      (move is :right and is_right_of(new_place, place, 1))
+        or (move is :left and is_right_of(place, new_place, 1))
+    } else {
+      move is :cross and new_place == place and place % 3 == 0
+    }
+    (:on(_, place), :in_gap(gap)) => move is :block and gap == place and place % 3 == 0
+    (:in_gap(gap), :on(:inner, place)) => move is :step_in and place == gap
+    (:in_gap(gap), :on(:outer, place)) => move is :step_out and place == gap
+    (:in_gap(_), :in_gap(_)) => false
   }
 }
 
@@ -78,6 +105,8 @@ fn steps_around(from: Place, to: Place) -> Int {
 
 // The length of the shortest dash to a seat, while riders stand in the `blocked` gaps.
 pub fn Spot.steps_to(self, seat: Seat, blocked: [Place]) -> Int {
+  claim never panics
+
   match self {
     :in_gap(place) => 1 + steps_around(place, seat.place)
     :on(ring, place) if ring == seat.ring => steps_around(place, seat.place)

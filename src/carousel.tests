@@ -1,3 +1,5 @@
+import ./walks { walked }
+
 fn horse(ring: Ring, place: Place) -> Seat { Seat { animal: :horse, ring, place } }
 
 test "the rings turn at different speeds, and wrap around" {
@@ -29,23 +31,17 @@ test "a blocker is one step from either ring" {
   expect Spot.in_gap(12).steps_to(horse(each(Ring.all), 2), [12]) == 3
 }
 
-// Finds a dash's length by spreading out from the start, one step at a time.
-fn walked(ring: Ring, place: Int, seat: Seat, blocked: [Place]) -> Int {
-  var arrivals: List<(Int, Ring, Int)> = [(0, ring, place)], seen = Set<(Ring, Int)>()
-  loop {
-    arrivals.sort_by(arrival => arrival.0)
-    (steps, side, at) = arrivals.remove(0)
-    if side == seat.ring and at == seat.place { return steps }
-    if seen.has((side, at)) { continue }
-    seen.add((side, at))
-    arrivals.push((steps + 1, side, if at == 12 { 1 } else { at + 1 }))
-    arrivals.push((steps + 1, side, if at == 1 { 12 } else { at - 1 }))
-    crossing = if blocked.any(gap => gap == at) { 4 } else { 1 }
-    if at % 3 == 0 { arrivals.push((steps + crossing, side.other(), at)) }
+test "every dash is the shortest walk, from a ring or a gap, whichever gaps are blocked" {
+  expect Set.of(all_spots).size == 28
+  for shut in 0..16 {
+    blocked = gaps.filter(gap => ((shut >> (gap / 3 - 1)) & 1) == 1)
+    for start in all_spots {
+      lengths = walked(start, blocked)
+      for ring in Ring.all {
+        for place in 1..=12 {
+          expect start.steps_to(horse(ring, place), blocked) == lengths[:on(ring, place)]
+        }
+      }
+    }
   }
-}
-
-test "a dash is the shortest walk" (ring: Ring, place: Place, seat: Seat, shut: [Bool; 4]) {
-  blocked = gaps.filter(gap => shut[gap / 3 - 1])
-  expect Spot.on(ring, place).steps_to(seat, blocked) == walked(ring, place, seat, blocked)
 }

@@ -70,6 +70,10 @@ pub fn Floor.next_beat(self) -> Floor {
 fn rotated<T: Copy>(items: [T]) -> List<T> { items[1..] + [items[0]] }
 
 pub fn Floor.blocked_gaps(self) -> List<Place> {
+  claim every place: Place {
+    result.has(place) == (place % 3 == 0 and @spots.has(:in_gap(place)))
+  }
+
   carousel.gaps.filter(gap => @spots.has(:in_gap(gap)))
 }
 
@@ -110,7 +114,9 @@ pub fn Floor.after(self, rank: Size, move: Move) -> Floor {
 // The length of a rider's dash to the seat with this index.
 pub fn Floor.steps(self, rank: Size, seat: Size) -> Int {
   require rank < @spots.size, seat < @seats.size
+  claim carousel.is_shortest_walk(@spots[rank], @seats[seat], @blocked_gaps(), result)
 
+  proof carousel.dash_is_shortest_walk(@spots[rank], @seats[seat], @blocked_gaps())
   @spots[rank].steps_to(@seats[seat], @blocked_gaps())
 }
 
