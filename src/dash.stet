@@ -22,20 +22,21 @@ pub spec fn seats_all_but_one(floor: Floor, seating: Seating) -> Bool {
 }
 
 // When each dash was settled, no rider still on foot had a shorter one to a free animal, or an
-// equal one and an earlier place in the order.
+// equal one and an earlier place in the order. Of two equal dashes, a rider took the earlier seat.
 pub spec fn is_shortest_first(floor: Floor, dashes: [Dash]) -> Bool {
   every at in 0..dashes.size {
     every rank in 0..floor.spots.size {
       every seat in 0..floor.seats.size {
         (any earlier in 0..at { dashes[earlier].rank == rank or dashes[earlier].seat == seat })
-          or is_no_later(dashes[at], floor.steps(rank, seat), rank)
+          or is_no_later(dashes[at], floor.steps(rank, seat), rank, seat)
       }
     }
   }
 }
 
-spec fn is_no_later(dash: Dash, steps: Int, rank: Int) -> Bool {
-  dash.steps < steps or (dash.steps == steps and dash.rank <= rank)
+spec fn is_no_later(dash: Dash, steps: Int, rank: Int, seat: Int) -> Bool {
+  if dash.steps != steps { return dash.steps < steps }
+  dash.rank < rank or (dash.rank == rank and dash.seat <= seat)
 }
 
 spec fn is_seated(dashes: [Dash], rank: Int) -> Bool {
@@ -102,7 +103,7 @@ fn shortest(floor: Floor, ranks: [Size], seats: [Size]) -> Dash {
   claim never panics
   claim is_real(floor, result) and ranks.has(result.rank) and seats.has(result.seat)
   claim every rank in ranks {
-    every seat in seats { is_no_later(result, floor.steps(rank, seat), rank) }
+    every seat in seats { is_no_later(result, floor.steps(rank, seat), rank, seat) }
   }
 
   var best = Dash { steps: floor.steps(ranks[0], seats[0]), rank: ranks[0], seat: seats[0] }

@@ -22,6 +22,27 @@ pub type Floor {
 }
   // There's always one animal too few.
   claim @spots.size == @riders.size and @riders.size == @seats.size + 1 and @seats.size >= 1
+  claim are_well_placed(@spots)
+  claim are_apart(@seats)
+
+// Nobody stands in the rail itself, and a gap holds only one rider.
+spec fn are_well_placed(spots: [Spot]) -> Bool {
+  every rank, spot in spots {
+    if spot is :in_gap(place) {
+      place % 3 == 0 and every other in 0..spots.size { other == rank or spots[other] != spot }
+    }
+  }
+}
+
+// The animals are all different, in alphabetical order, and no two share a place on a ring.
+spec fn are_apart(seats: [Seat]) -> Bool {
+  every later in 0..seats.size {
+    every earlier in 0..later {
+      Int(seats[earlier].animal) < Int(seats[later].animal)
+        and (seats[earlier].ring != seats[later].ring or seats[earlier].place != seats[later].place)
+    }
+  }
+}
 
 pub fn Floor.new(
   take riders: List<Rider>,
@@ -29,6 +50,7 @@ pub fn Floor.new(
   take seats: List<Seat>,
 ) -> Floor {
   require spots.size == riders.size, riders.size == seats.size + 1, seats.size >= 1
+  proved require are_well_placed(spots), are_apart(seats)
 
   Floor { riders, spots, seats }
 }
@@ -49,7 +71,7 @@ pub fn scatter(riders: [Rider], edit rng: random.Rng) -> Floor {
 
 fn spread(count: Size, edit rng: random.Rng) -> List<(Ring, Place)> {
   require count <= carousel.places
-  claim result.size == count
+  claim result.size == count and result.all_distinct(start => start.1)
 
   chosen = rng.sample(List.filled_by(carousel.places, index => index + 1), count)
   first_ring = rng.below(2)
@@ -59,6 +81,7 @@ fn spread(count: Size, edit rng: random.Rng) -> List<(Ring, Place)> {
 // Between beats the rings turn, and the first rider in the order goes to the back.
 pub fn Floor.next_beat(self) -> Floor {
   claim result.riders == @riders[1..] + [@riders[0]] and result.spots == @spots[1..] + [@spots[0]]
+  claim result.seats == @seats.map(seat => seat.turned())
 
   Floor {
     riders: rotated(@riders),
@@ -81,6 +104,11 @@ pub fn Floor.blocked_gaps(self) -> List<Place> {
 pub fn Floor.destination(self, rank: Size, move: Move) -> Spot? {
   require rank < @spots.size
 
+  // A move is allowed unless it goes into or through a gap that someone is in.
+  claim every to: Spot {
+    (result == to) == (carousel.leads_to(@spots[rank], move, to) and not is_barred(self, rank, to))
+  }
+
   from = @spots[rank]
   if move is :cross | :block and from is :on(_, place) and @spots.has(:in_gap(place)) {
     return none
@@ -89,12 +117,22 @@ pub fn Floor.destination(self, rank: Size, move: Move) -> Spot? {
   from.after(move)
 }
 
+spec fn is_barred(floor: Floor, rank: Int, to: Spot) -> Bool {
+  match (floor.spots.get(rank), to) {
+    (_, :in_gap(_)) => floor.spots.has(to)
+    (some(:on(ring, place)), :on(new_ring, _)) => {
+      new_ring != ring and floor.spots.has(:in_gap(place))
+    }
+    else => false
+  }
+}
+
 pub fn Floor.legal_moves(self, rank: Size) -> List<Move> {
   require rank < @spots.size
 
   // Nobody can be boxed in.
   claim result.size >= 2
-  claim every move in result { @destination(rank, move) is not none }
+  claim every move: Move { result.has(move) == (@destination(rank, move) is not none) }
 
   Move.all.filter(move => @destination(rank, move) is not none)
 }
@@ -105,6 +143,7 @@ pub fn Floor.after(self, rank: Size, move: Move) -> Floor {
   // The rider ends up somewhere else, and nothing else moves.
   claim result.riders == @riders and result.seats == @seats
   claim every other in 0..@spots.size { (result.spots[other] == @spots[other]) == (other != rank) }
+  claim result.spots[rank] == @destination(rank, move)
 
   var next = copy self
   next.spots[rank] = @destination(rank, move) else panic("the move is legal")

@@ -36,3 +36,8 @@ test "animals start apart, and are shared evenly between the rings" (seed: u32) 
     expect floor.blocked_gaps().is_empty()
   }
 }
+
+test "the animals' names are all different, and declared in alphabetical order" {
+  titles = Animal.all.map(animal => "{animal.title}")
+  expect titles.is_sorted() and Set.of(titles).size == titles.size
+}
