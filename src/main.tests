@@ -101,9 +101,9 @@ test "options out of range are refused" with scenarios {
 
 test "you're told when a rival acts on your calm, and only after you've shown it" with scenarios {
   with_tool(() => {
-    output = run_command("--seed 9", input: "right\nright\n").stdout
-    (before, after) = output.cut_text("Ada notices how calm you look")
+    output = run_command("--seed 51", input: "right\nright\n").stdout
+    (before, after) = output.cut_text("Cleo notices how calm you look")
     expect after is not none
-    expect before.contains("You step right to outer 8, looking unworried about beat 3.")
+    expect before.contains("You step right to outer 1, looking unworried about beat 3.")
   })
 }

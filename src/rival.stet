@@ -1,5 +1,6 @@
 // How a computer rider chooses a move. It's given only a View, so it can't see the stopping beat or
 // anyone else's hints.
+import fnv
 import random
 import ./carousel { Move, Seat, Spot, all_spots }
 import ./dash
@@ -14,13 +15,14 @@ const recklessness = 0.3     // How often an imagined rider moves at random and 
 const tell_discount = 0.3
 
 // Picks the move with the least chance of being left out, over every beat that may be the stop.
-pub fn choose(view: View, edit rng: random.Rng) -> Move {
+pub fn choose(view: View) -> Move uses nothing {
   claim view.floor.destination(view.rank, result) is not none
 
+  var rng = dice(view)
   odds = stop_odds(view)
   later = later_risks(view.floor.seats, odds[1..])
   var moves = view.floor.legal_moves(view.rank)
-  rng.shuffle(edit moves)  // So that equal moves can't be predicted.
+  rng.shuffle(edit moves)  // So that no move is favored among equals.
   var risks = List<F64>()
   for move in moves {
     floor = view.floor.after(view.rank, move)
@@ -31,12 +33,19 @@ pub fn choose(view: View, edit rng: random.Rng) -> Move {
   moves[risks.find_min_by(risk => risk) else panic("there's always a move")]
 }
 
-// Whether the move that `choose` would make with this generator is due to one rider's tells.
-pub fn is_swayed_by(rider: Rider, view: View, rng: random.Rng) -> Bool {
+// A rider's luck comes from their view too. The game's generator could be wound back to the stop
+// and the hints, and one that riders shared would show who had been told that a beat is safe, by
+// how much they drew. Tells are left out, so that `is_swayed_by` compares moves with the same luck.
+fn dice(view: View) -> random.Rng {
+  seats = view.floor.seats.map(seat => (seat.ring, seat.place))
+  random.new(fnv.hash_64("{view.beat} {view.rank} {view.hints} {view.floor.spots} {seats}"))
+}
+
+// Whether the move that `choose` makes is due to one rider's tells.
+pub fn is_swayed_by(rider: Rider, view: View) -> Bool {
   other_tells = view.tells.filter(seen => seen.rider != rider)
   if other_tells.size == view.tells.size { return false }
-  var noticing = copy rng, ignoring = copy rng
-  choose(view, edit noticing) != choose(View { ..view, tells: other_tells }, edit ignoring)
+  choose(view) != choose(View { ..view, tells: other_tells })
 }
 
 // The chance that the music stops on each beat, from this one to the last.

@@ -3,11 +3,6 @@ import ./layouts { laid_out }
 import ./round { Round }
 import ./tell { Tell }
 
-fn chosen(view: View) -> Move {
-  var rng = random.new(1)
-  choose(view, edit rng)
-}
-
 // Ada moves last. The Camel is just ahead of her, and about to run away around the ring.
 fn chase(beat: Int, hints: [Int]) -> View {
   View { floor: laid_out([:on(:outer, 8), :on(:outer, 4)], [(:outer, 6)]), beat, rank: 1, hints }
@@ -19,8 +14,8 @@ test "the odds are shared among the beats that may still be the stop" {
 }
 
 test "a rider chases a seat on a risky beat, and goes to meet it on a safe one" {
-  expect chosen(chase(7, [8, 9, 10])) == :right
-  expect chosen(chase(7, [7, 8, 9])) == :left
+  expect choose(chase(7, [8, 9, 10])) == :right
+  expect choose(chase(7, [7, 8, 9])) == :left
 }
 
 test "a beat seems less likely when a rival is unworried about it, but never impossible" {
@@ -37,18 +32,26 @@ test "a bluff can lure a rider away from the seat" {
     floor: laid_out([:on(:outer, 8), :on(:outer, 2)], [(:outer, 5)]),
   }
 
-  expect chosen(View { ..view, tells: [Tell { rider: :you, beat: 10 }] }) == :right
-  expect chosen(View { ..view, tells: [Tell { rider: :you, beat: 8 }] }) == :left
+  expect choose(View { ..view, tells: [Tell { rider: :you, beat: 10 }] }) == :right
+  expect choose(View { ..view, tells: [Tell { rider: :you, beat: 8 }] }) == :left
 
   // Only the bluff that changes her move counts as swaying her.
   bluffed = View { ..view, tells: [Tell { rider: :you, beat: each(8, 10) }] }
-  expect is_swayed_by(:you, bluffed, random.new(1)) == (chosen(bluffed) != chosen(view))
-  expect not is_swayed_by(:bram, bluffed, random.new(1))
+  expect is_swayed_by(:you, bluffed) == (choose(bluffed) != choose(view))
+  expect not is_swayed_by(:bram, bluffed)
 }
 
 test "a rider blocks when only that wins the seat" {
   floor = laid_out([:on(:inner, 3), :on(:outer, 3)], [(:outer, 3)])
-  expect chosen(View { floor, beat: 10, rank: 1, hints: [] }) == :block
+  expect choose(View { floor, beat: 10, rank: 1, hints: [] }) == :block
+}
+
+test "tells don't change a rider's luck, but their own hints do" (tells: List<Tell>) {
+  var plain = dice(chase(7, [3, 4, 8])), told = dice(View { ..chase(7, [3, 4, 8]), tells })
+  var other_hand = dice(chase(7, [3, 5, 8]))
+  first = plain.next()
+  expect told.next() == first
+  expect other_hand.next() != first
 }
 
 type Style = aimless | greedy | without_hints | without_tells | same
@@ -65,9 +68,9 @@ fn losses(style: Style, rounds: Int) -> Int {
       round.play(match if view.floor.riders[rank] == :you { style } else { Style.same } {
         :aimless => rng.choice(view.floor.legal_moves(rank)) else panic("no move")
         :greedy => toward_a_seat(view.floor, rank)
-        :without_hints => choose(View { ..view, hints: [] }, edit rng)
-        :without_tells => choose(View { ..view, tells: [] }, edit rng)
-        :same => choose(view, edit rng)
+        :without_hints => choose(View { ..view, hints: [] })
+        :without_tells => choose(View { ..view, tells: [] })
+        :same => choose(view)
       })
     }
 
@@ -91,7 +94,7 @@ test "no starting place in the order is much better than another" {
   for seed in 0..1200 {
     var rng = random.new(seed)
     var round = Round.new(scatter(Rider.all[..4], edit rng), edit rng)
-    while round.to_move is some(rank) { round.play(choose(round.view(rank), edit rng)) }
+    while round.to_move is some(rank) { round.play(choose(round.view(rank))) }
     lost.increment(round.floor.riders[dash.settle(round.floor).left_out])
   }
 

@@ -23,7 +23,7 @@ pub fn play(count: RiderCount, seed: u64) {
 
     var round = game.deal(edit rng)
     print_lines(["", narration.round_title(number, round.floor)])
-    play_music(edit round, edit rng, edit input)
+    play_music(edit round, edit input)
     print_lines(narration.scramble(round.floor, round.beat, game.finish(round)))
     Console.print("")
   }
@@ -31,7 +31,7 @@ pub fn play(count: RiderCount, seed: u64) {
   Console.print(narration.victory(game.winner() else panic("one rider leaves each round")))
 }
 
-fn play_music(edit round: Round, edit rng: random.Rng, edit input: io.Reader) {
+fn play_music(edit round: Round, edit input: io.Reader) {
   claim is_permutation(round.floor.riders, old round.floor.riders)
 
   if round.floor.riders.find(:you) is some(rank) {
@@ -44,7 +44,7 @@ fn play_music(edit round: Round, edit rng: random.Rng, edit input: io.Reader) {
     move = if view.floor.riders[rank] is :you {
       ask_move(view, edit input)
     } else {
-      rival_move(view, edit rng)
+      rival_move(view)
     }
 
     round.play(move)
@@ -52,12 +52,12 @@ fn play_music(edit round: Round, edit rng: random.Rng, edit input: io.Reader) {
   }
 }
 
-fn rival_move(view: View, edit rng: random.Rng) -> Move {
-  if rival.is_swayed_by(:you, view, rng) {
+fn rival_move(view: View) -> Move {
+  if rival.is_swayed_by(:you, view) {
     Console.print(narration.swayed(view.floor.riders[view.rank]))
   }
 
-  rival.choose(view, edit rng)
+  rival.choose(view)
 }
 
 fn ask_move(view: View, edit input: io.Reader) -> Move {
