@@ -3,7 +3,7 @@ import ./board
 import ./carousel { Move, Spot }
 import ./dash { Seating }
 import ./floor { Floor, Rider }
-import ./round { View, first_stop, last_stop }
+import ./round { Round, View, first_stop, last_stop }
 import ./tell { Tell }
 
 // A rider as a sentence's subject, with the form of the verb that agrees.
@@ -68,10 +68,20 @@ pub fn turn(view: View) -> List<Text> {
 }
 
 fn possible_stops(view: View) -> List<Int> {
+  claim every beat: Int {
+    result.has(beat) == (3 <= beat <= 10 and beat >= view.beat and not view.hints.has(beat))
+  }
+
   from = max(view.beat, first_stop)
   List
     .filled_by(last_stop - from + 1, index => from + index)
     .filter(beat => not view.hints.has(beat))
+}
+
+// The real stop is always among the possible stops that a rider is shown.
+pub proof fn the_stop_is_never_ruled_out(round: Round, rank: Size, stop: Int) {
+  require rank < round.floor.riders.size, round.stops_on(stop)
+  claim possible_stops(round.view(rank)).has(stop)
 }
 
 fn prospects(view: View) -> Text {

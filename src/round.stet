@@ -22,15 +22,24 @@ pub type Round {
 
   // Every rider has hints, and every hint is true.
   claim every rider in @floor.riders { @hints.has(rider) }
-  claim every _, hand in @hints { not hand.has(@stop) }
+  claim every _, hand in @hints { is_full_hand(hand) and not hand.has(@stop) }
 
   // The music stops on the stopping beat, neither before nor after.
   claim first_stop <= @stop and @beat <= @stop
   claim if @to_move is none { @beat == @stop }
 
+// Three different beats, none of which everyone knows to be safe anyway.
+spec fn is_full_hand(hand: [Int]) -> Bool {
+  hand.size == 3 and hand.all_distinct(beat => beat) and every beat in hand { 3 <= beat <= 10 }
+}
+
+// For other modules' claims. No code can call it.
+pub spec fn Round.stops_on(self, beat: Int) -> Bool { @stop == beat }
+
 // Fixes the stopping beat, and deals each rider's hints from the other beats.
 pub fn Round.new(take floor: Floor, edit rng: random.Rng) -> Round {
   claim result.floor == old floor and result.beat == 1 and result.to_move == 0
+  claim result.tells.is_empty()
 
   stop = rng.between(first_stop, last_stop)
   possible = List.filled_by(last_stop - first_stop + 1, index => first_stop + index)
@@ -46,6 +55,9 @@ pub data View { floor: Floor, beat: Beat, rank: Size, hints: List<Int>, tells: L
 
 pub fn Round.view(self, rank: Size) -> View {
   require rank < @floor.riders.size
+
+  claim result.floor == @floor and result.beat == @beat and result.tells == @tells
+  claim result.rank == rank and result.hints == @hints[@floor.riders[rank]]
 
   // The music never stops on a beat that this rider was told is safe.
   claim not result.hints.has(@stop)
@@ -79,10 +91,13 @@ pub fn Round.play(edit self, move: Move) {
     }
   }
 
-  rank = @to_move else panic("the music is playing")
-  for seen in tell.given_by(@floor, @beat, rank, move) {
-    if first_stop <= seen.beat <= last_stop { _ = @tells.push_unique(seen) }
+  // Tells come only from what everyone can see, so they can't leak the stop or a hint.
+  claim if old @to_move is some(mover) {
+    @tells == remembered(old @tells, tell.given_by(old @floor, old @beat, mover, move))
   }
+
+  rank = @to_move else panic("the music is playing")
+  @tells = remembered(@tells, tell.given_by(@floor, @beat, rank, move))
 
   var floor = @floor.after(rank, move)
   if rank + 1 < floor.riders.size {
@@ -96,4 +111,14 @@ pub fn Round.play(edit self, move: Move) {
   }
 
   @floor = floor
+}
+
+// Adds the tells that are new, and about a beat on which the music may stop.
+fn remembered(known: [Tell], given: [Tell]) -> List<Tell> {
+  var tells = copy known
+  for seen in given {
+    if first_stop <= seen.beat <= last_stop { _ = tells.push_unique(seen) }
+  }
+
+  tells
 }

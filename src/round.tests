@@ -34,6 +34,18 @@ test "any beat from 3 to 10 may be the stop" {
 
 test "riders get different hints" { expect Set.of(dealt(1).hints.values()).size > 1 }
 
+test "a hand of hints doesn't point to any one of the other five beats" {
+  // There are 56 hands, so each pair of a hand and a stop should come up about 100 times.
+  var pairs = Map<(List<Int>, Int), Int>()
+  for seed in 0..28_000 {
+    round = dealt(seed)
+    pairs.increment((round.view(seed % 4).hints, Int(round.stop)))
+  }
+
+  expect pairs.size == 56 * 5
+  for _, times in pairs { expect 60 <= times <= 140 }
+}
+
 test "the rings turn once everyone has moved" {
   var round = dealt(1)
   seats = round.floor.seats
@@ -49,4 +61,10 @@ test "everyone sees a tell, unless it's about a beat that's safe anyway" {
   var round = Round.new(laid_out([:on(:outer, 4), :on(:inner, 1)], [(:outer, 5)]), edit rng)
   round.play(:left)
   expect round.view(1).tells == [Tell { rider: :you, beat: 3 }]
+}
+
+test "a tell is remembered once, and only about beats 3 to 10" {
+  known = [Tell { rider: :ada, beat: 9 }]
+  given = [2, 3, 9, 10, 11].map(beat => Tell { rider: :ada, beat })
+  expect remembered(known, given).map(seen => seen.beat) == [9, 3, 10]
 }
