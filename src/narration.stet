@@ -60,6 +60,9 @@ pub fn swayed(rider: Rider) -> Text {
 
 // Everything that the player needs in order to choose a move.
 pub fn turn(view: View) -> List<Text> {
+  claim before board.draw(shown) { shown == view.floor }
+  claim before order(shown) { shown == view.floor }
+
   var lines: List<Text> = [""]
   lines += board.draw(view.floor)
   lines += ["", order(view.floor), prospects(view)]
@@ -137,6 +140,9 @@ pub fn question(view: View) -> Text {
 
 // Shows the floor as the music stopped, and each dash in the order that it was settled.
 pub fn scramble(floor: Floor, beat: Int, seating: Seating) -> List<Text> {
+  claim before board.draw(shown) { shown == floor }
+  claim before order(shown) { shown == floor }
+
   var lines: List<Text> = ["", "*** The music stops on beat {beat}! ***", ""]
   lines += board.draw(floor)
   lines += ["", order(floor)]

@@ -13,6 +13,9 @@ const help: Str = embed "help.txt"
 pub type Quit {}
 
 pub fn play(count: RiderCount, seed: u64) {
+  // Unless the player quits, rounds are played until one rider remains.
+  claim if succeeds { Game.finish.calls.size == count - 1 }
+
   var game = Game.new(count), rng = random.new(seed), input = io.stdin()
   print_lines(["MUSICAL CAROUSEL SEATS", "", help.trim_end()])
   for number in 1..count {
