@@ -1,68 +1,30 @@
 // These tests play whole games through the real main.
 import server/scenarios { run_command }
+import ./carousel { Move }
+import ./referee { referee }
 
 fn with_tool(scene: fn()) { scenarios.run(main, autostart: false, scene) }
 
-// Checks a game's rules from nothing but what it printed.
-fn referee(transcript: Str, riders: Int) {
-  cast: List<Text> = ["You", "Ada", "Bram", "Cleo", "Dev", "Esme"]
-  var remaining = copy cast[..riders]
-  var hints = List<Int>(), movers = List<Text>(), seated = Set<Text>(), animals = Set<Text>()
-  var spots = Map<Text, Text>()
-  for line in transcript.lines() {
-    words = line.words().map(word => word.trim_chars(punctuation))
-    if line.starts_with("=== Round") {
-      hints.clear()
-      spots.clear()
-      seated.clear()
-      animals.clear()
-    }
-
-    if line.starts_with("The organist") { hints = words.filter_map(word => word.to_int()) }
-    match words {
-      ["---", "Beat", ..] => movers.clear()
-      [name, "step" | "steps" | "cross" | "crosses" | "block" | "blocks", ..] if cast.has(name) => {
-        number = words.find_where(word => word.to_int() is not none) else panic("no place")
-        spot = "{words[number - 1]} {words[number]}"
-        expect spots.get(name) != spot
-        spots[name] = spot
-        movers.push(name)
-      }
-      ["***", _, _, "stops", _, _, beat, _] => {
-        expect hints.all(hint => "{hint}" != beat)
-        expect movers.sorted() == remaining.sorted()
-        expect transcript.contains("ties: {movers.join(", ")}\n  ")
-      }
-      [name, "dash" | "dashes" | "hop" | "hops", ..] if cast.has(name) => {
-        seated.add(name)
-        animals.add(words[(words.find("the") else panic("no animal")) + 1])
-      }
-      [name, _, "left", "without", ..] => {
-        expect remaining.has(name)
-        remaining.retain(other => other != name)
-        expect seated == Set.of(remaining)
-        expect animals.size == remaining.size
-      }
-      [name, "win" | "wins", ..] => expect remaining == [name]
-      else => {}
-    }
-  }
-
-  expect transcript.count("as the last rider left!") == 1
+// Plays a whole game, by typing these lines over and over.
+fn refereed(riders: Int, seed: u64, lines: [Text]) {
+  typed = List.filled(300, copy lines).flat_map(each => each)
+  game = run_command("--riders {riders} --seed {seed}", input: typed.join("\n"))
+  expect (game.exit_code, game.stderr) == (0, "")
+  expect game.stdout.lines().all(line => line.size < 80)
+  referee(game.stdout, typed, riders)
 }
-
-const punctuation = ascii_set(",.!\"")
 
 test "a whole game keeps the rules" with scenarios {
   riders = each(2..=6)
   seed = each(1..=6)
-  with_tool(() => {
-    input = "block\nin\nright\ncross\nr\nb\nout\nleft\n".repeat(100)
-    game = run_command("--riders {riders} --seed {seed}", input: input)
-    expect (game.exit_code, game.stderr) == (0, "")
-    expect game.stdout.lines().all(line => line.size < 80)
-    referee(game.stdout, riders)
-  })
+  lines: List<Text> = ["block", "in", "right", "cross", "r", "b", "out", "left"]
+  with_tool(() => refereed(riders, u64(seed), lines))
+}
+
+test "any game keeps the rules" (riders: RiderCount, seed: u64, moves: [Move; 7]) with scenarios {
+  // Wherever the player is, one of the last two is legal, so the game can't stall.
+  lines = moves.map(move => "{move.word}") + ["in", "right"]
+  with_tool(() => refereed(riders, seed, lines))
 }
 
 test "nonsense, standing still and help don't use up a turn" with scenarios {
