@@ -27,6 +27,11 @@ test "any game keeps the rules" (riders: RiderCount, seed: u64, moves: [Move; 7]
   with_tool(() => refereed(riders, seed, lines))
 }
 
+test "a long list of unworried riders still fits the screen" with scenarios {
+  lines: List<Text> = ["left", "left", "block", "block", "left", "left", "left", "in", "right"]
+  with_tool(() => refereed(5, 4, lines))
+}
+
 test "nonsense, standing still and help don't use up a turn" with scenarios {
   with_tool(() => {
     output = run_command("--seed 7", input: "\nwait\nin\nhelp\né\n  LEFT \n").stdout

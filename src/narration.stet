@@ -1,10 +1,25 @@
 // What the player is told. Nothing here is given the stopping beat or another rider's hints.
+import unicode/wrapping
 import ./board
 import ./carousel { Move, Spot }
 import ./dash { Seating }
 import ./floor { Floor, Rider }
 import ./round { Round, View, first_stop, last_stop }
 import ./tell { Tell }
+
+const max_width = 79
+const hanging_indent = "    "
+
+// Continues a line that names too many riders to fit on the screen.
+fn fitted(line: Str) -> List<Text> {
+  if line.size <= max_width { return [line] }
+  words = line.trim_start()
+  rows = wrapping.at_spaces(words, F64(max_width - hanging_indent.size), word => F64(word.size))
+  List.filled_by(rows.size, at => {
+    indent = if at == 0 { line[..line.size - words.size] } else { hanging_indent }
+    "{indent}{rows[at]}"
+  })
+}
 
 // A rider as a sentence's subject, with the form of the verb that agrees.
 fn doing(rider: Rider, you_form: Str, other_form: Str) -> Text {
@@ -66,7 +81,7 @@ pub fn turn(view: View) -> List<Text> {
   var lines: List<Text> = [""]
   lines += board.draw(view.floor)
   lines += ["", order(view.floor), prospects(view)]
-  if unworried(view) is some(line) { lines.push(line) }
+  if unworried(view) is some(line) { lines += fitted(line) }
   lines + menu(view)
 }
 
@@ -154,7 +169,7 @@ pub fn scramble(floor: Floor, beat: Int, seating: Seating) -> List<Text> {
       "{doing(rider, "dash", "dashes")} {won.steps.with_noun("step", "steps")} to"
     }
 
-    lines.push("  {action} the {floor.seats[won.seat].animal.title}{tie(floor, seating, at)}.")
+    lines += fitted("  {action} the {floor.seats[won.seat].animal.title}{tie(floor, seating, at)}.")
   }
 
   loser = floor.riders[seating.left_out]

@@ -1,3 +1,4 @@
+import ./carousel { Place, Ring }
 import ./layouts { laid_out }
 
 fn trio() -> Floor {
@@ -49,6 +50,14 @@ test "the dash is told in order, with its ties" {
     "  You dash 1 step to the Camel, winning a tie with Ada.",
     "Ada is left without a seat, and out of the game.",
   ]
+}
+
+test "a tie among many riders is continued on the next line" {
+  mounts = [1, 2, 3, 4, 5].map(place => (Ring.outer, Place(place)))
+  crowd = laid_out(List.filled(6, Spot.on(:outer, 1)), mounts)
+  lines = scramble(crowd, 5, dash.settle(crowd))
+  expect lines.all(line => line.size < 80)
+  expect lines.join("\n").contains("a tie with Ada, Bram, Cleo, Dev\n    and Esme.\n")
 }
 
 test "a refusal gives its reason" {

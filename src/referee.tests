@@ -13,6 +13,13 @@ type Transcript { printed: List<Text>, typed: List<Text> }
 fn Transcript.is_at(self, start: Str) -> Bool { @printed[0].starts_with(start) }
 fn Transcript.line(edit self) -> Text { @printed.remove(0) }
 
+// A line that may be continued, after an indent of four spaces.
+fn Transcript.long_line(edit self) -> Text {
+  var line = @line()
+  while @is_at("    ") and not @is_at("     ") { line.add(" {@line().trim()}") }
+  line
+}
+
 // What's known of a round. Its start is random, so a place is unknown until it's first printed.
 type Account {
   order: List<Text> = [],
@@ -94,7 +101,7 @@ fn check_turn(edit game: Transcript, edit account: Account) -> Text {
 fn check_questions(edit game: Transcript, edit account: Account) -> Text {
   check_board(edit game, edit account)
   expect game.line() == account.prospects()
-  if game.is_at("Looking unworried") { _ = game.line() }
+  if game.is_at("Looking unworried") { _ = game.long_line() }
   check_menu(edit game, account)
 
   moves = account.moves("You")
@@ -168,7 +175,7 @@ fn check_dash(edit game: Transcript, account: Account) -> Text {
       "{doing(won.name, "dash", "es")} {won.steps.with_noun("step", "steps")} to"
     }
 
-    line = game.line()
+    line = game.long_line()
     (told, tie) = line.cut_text(", winning a tie with ")
     expect told.trim_suffix(".") == "  {action} the {won.animal}"
     named = words_of((tie else "").replace("you", "You")).filter(word => word != "and")
