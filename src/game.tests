@@ -14,3 +14,12 @@ test "one rider leaves each round until one remains" (count: RiderCount, seed: u
 
   expect gone.size == count - 1
 }
+
+test "each round draws a new order, and new places for the riders and the animals" {
+  game = Game.new(3)
+  var rng = random.new(1)
+  floors = List.filled_by(300, _ => game.deal(edit rng).floor)
+  expect Set.of(floors.map(floor => floor.riders)).size == 6
+  expect Set.of(floors.map(floor => floor.spots[0])).size == 24
+  expect Set.of(floors.map(floor => floor.seats[0])).size == 24
+}

@@ -61,6 +61,16 @@ test "the options that a game prints replay it" with scenarios {
   })
 }
 
+test "however you play, a seed stops the music on the same beats" (seed: u64) with scenarios {
+  with_tool(() => {
+    steady = run_command("--seed {seed}", input: "right\n".repeat(50)).stdout
+    blocking = run_command("--seed {seed}", input: "block\nin\nleft\n".repeat(50)).stdout
+    stops = steady.lines().filter(line => line.starts_with("***"))
+    expect stops.size == 4
+    expect blocking.lines().filter(line => line.starts_with("***")) == stops
+  })
+}
+
 test "options out of range are refused" with scenarios {
   options = each("--riders 1", "--riders 7", "--seed -1", "--seed x")
   with_tool(() => { expect run_command(options).exit_code == 2 })

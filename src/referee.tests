@@ -27,7 +27,7 @@ type Account {
   animals: Map<Text, Spot> = Map(),
   hints: List<Int> = [],
   beat: Int = 1,
-  has_seemed_calm: Bool = false,
+  tells: List<(Text, Int)> = [],  // Who has looked unworried about which beat.
 }
 
 // Each typed line has to be a move or its first letter, and there have to be enough to finish.
@@ -82,18 +82,25 @@ fn check_music(edit game: Transcript, riders: [Text]) -> Account {
 fn check_turn(edit game: Transcript, edit account: Account) -> Text {
   asked = if game.is_at(" ") { some(check_questions(edit game, edit account)) } else { none }
   swayed = if game.printed[0].contains(" notices ") { some(words_of(game.line())[0]) } else { none }
-  line = game.line()
-  words = words_of(line)
+  words = words_of(game.line())
   name = words[0]
   word = if words[1].starts_with("step") { words[2] } else { "{words[1].first_bytes(5)}" }
   at = words.find_where(each => each.to_int() is not none) else panic("no place")
   to = spot_at(words[at - 1], words[at].to_int() else panic("no place"))
 
   expect asked == if name == "You" { some(word) } else { none }
-  if swayed is some(rival) { expect rival == name and account.has_seemed_calm }
+  if swayed is some(rival) {
+    expect rival == name and account.tells.any(seen => seen.0 == "You")
+  }
+
   if account.spots.has(name) { expect account.moves(name).get(word) == to }
   account.spots[name] = to
-  if name == "You" and line.contains("unworried") { account.has_seemed_calm = true }
+  for beat in words[at + 1..].filter_map(each => each.to_int()) {
+    expect 3 <= beat <= 10 and account.beat <= beat <= account.beat + 2
+    expect not account.tells.has((name, beat))
+    account.tells.push((name, beat))
+  }
+
   name
 }
 
@@ -101,7 +108,10 @@ fn check_turn(edit game: Transcript, edit account: Account) -> Text {
 fn check_questions(edit game: Transcript, edit account: Account) -> Text {
   check_board(edit game, edit account)
   expect game.line() == account.prospects()
-  if game.is_at("Looking unworried") { _ = game.long_line() }
+  if account.recalled_tells() is some(recalled) {
+    expect game.long_line().replace(" and ", ", ") == "Looking unworried: {recalled}"
+  }
+
   check_menu(edit game, account)
 
   moves = account.moves("You")
@@ -211,6 +221,16 @@ fn Account.prospects(self) -> Text {
   if stops == [@beat] { return "The music WILL stop on this beat." }
   verdict = if stops.has(@beat) { "RISKY" } else { "safe" }
   "This beat is {verdict}. Possible stops: {stops.map(beat => "{beat}").join(" ")}"
+}
+
+fn Account.recalled_tells(self) -> Text? {
+  var notes = List<Text>()
+  for beat in @possible_stops() {
+    names = @tells.filter(seen => seen.0 != "You" and seen.1 == beat).map(seen => "{seen.0}")
+    if not names.is_empty() { notes.push("{names.join(", ")} about {beat}") }
+  }
+
+  if notes.is_empty() { none } else { notes.join("; ") }
 }
 
 fn Account.blocked(self) -> List<Place> {
