@@ -34,7 +34,7 @@ pub fn Game.deal(self, edit rng: random.Rng) -> Round {
 // Runs the dash once the music has stopped, and sends off the rider who got no seat.
 pub fn Game.finish(edit self, round: Round) -> Seating {
   require round.to_move is none
-  proved require is_permutation(round.floor.riders, @riders)
+  proved require round.to_move is none, is_permutation(round.floor.riders, @riders)
   claim dash.seats_all_but_one(round.floor, result)
   claim dash.is_shortest_first(round.floor, result.dashes)
 

@@ -36,6 +36,7 @@ pub fn play(count: RiderCount, seed: u64) {
 
 fn play_music(edit round: Round, edit input: io.Reader) {
   claim is_permutation(round.floor.riders, old round.floor.riders)
+  claim if succeeds { round.to_move is none }
 
   if round.floor.riders.find(:you) is some(rank) {
     Console.print(narration.whisper(round.view(rank)))
