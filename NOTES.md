@@ -28,5 +28,8 @@
   another would have put them nearer and in a seat. They look unworried about either of the next two
   beats if another move could have got them at least two steps nearer by then.
 - Each tell is announced once, and only for beats 3 to 10. You're told when yours changes a rival's move.
+- A computer rider always makes the same move from the same position, hints and tells.
+- A seed fixes every round's stopping beat, however you play.
+- A game's lines fit in 79 columns. A longer list of riders continues on an indented line.
 - Once you're out, you can watch the remaining rounds, with no hints.
 - A wrong answer costs no turn. The end of the input counts as quitting, which exits with 0.

@@ -36,19 +36,48 @@ closest that you could get if no gap were blocked. "As things stand" leaves out 
 come on this beat, which here is Dev's.
 
 ## What's proved
-- Each animal seats one rider, and all riders but one get one animal each.
-- The shortest dashes are settled first, and ties go to the rider who's earlier in the order.
-  Measuring a dash is only tested, against a step-by-step search.
-- The end of a round removes the rider who got no seat, and nobody else.
-- No move changes the stopping beat or the hints. The music stops on exactly that beat, and never
-  on one that any rider was told is safe.
+The proofs are about calls that return, and stop short of the text that's read and printed.
+
+**The floor**
+- Each move leads where the rules say, and is allowed unless it goes into or through a gap that
+  someone is in. A gap holds only one rider.
+- Between beats, outer animals go 2 places and inner ones 3, and the first rider goes to the back.
+- There's one animal too few. The animals are all different, and no two share a place on a ring.
 - Every rider gets one turn on each beat, always has at least two moves, and ends up somewhere else.
-- The view of a round that a rider is given doesn't depend on the stopping beat or on the others'
-  hints, apart from what their moves have shown. Computer riders choose from that view alone.
+
+**The dash**
+- A dash is as long as the shortest walk to that animal, from a ring or from a gap, with 3 extra
+  steps to squeeze past a blocker.
+- Each animal seats one rider, and all riders but one get one animal each.
+- The shortest dashes are settled first, and ties go to the rider who's earlier in the order. A
+  rider who's equally near two free animals takes the one that's listed first. That the list is
+  alphabetical is only tested.
+- The dash waits for the music to stop. It removes the rider who got no seat, and nobody else. A
+  game that's played to the end has one dash for each rider but one.
+- The dash's board and order are drawn from the floor that it was settled on. The drawing itself is
+  only tested.
+
+**The secrets**
+- A round is dealt once, and no move changes its stopping beat or its hints. The music stops on
+  exactly that beat.
+- Each rider is told three different beats from 3 to 10, and the music never stops on one of them.
+- The view of a round that a rider is given holds their own hints. It doesn't depend on the stopping
+  beat or on the others' hints, apart from what their moves have shown. Tells are worked out only
+  from what everyone can see.
+- Every move of a computer rider is the one that it chooses from its own view. It's given nothing
+  else, not even a random generator.
+- Your whisper and your turns are written from your own view, and the real stop is always among
+  that view's possible stops. Putting them into words is only tested.
 
 ## What's only tested
-- How the rings turn, where each move leads, and how blocks work.
+- Everything that's read and printed. [A referee](src/referee.tests) replays whole games from their
+  text, and checks each move, board, order and dash, the whisper against the possible stops, and
+  the menu's first beat. The menu's later beats only have examples.
+- That the draws are fair: any beat from 3 to 10 may be the stop, a hand of hints doesn't point to
+  it, and no starting place in the order is much better than another.
+- That the animals are shared evenly between the rings, and that a seed's stopping beats are the
+  same however you play.
 - Which moves look unworried, and how well computer riders play: they beat chasing the nearest seat,
   do better with hints, and can be bluffed.
-- That no starting place in the order is much better than another.
-- Everything that's read and printed. A referee checks whole games from their text.
+- That a game ends, and doesn't crash. Some indexes, and the conditions that functions `require`,
+  are checked at run time, and a bug there would stop the game.
