@@ -46,6 +46,12 @@ test "a rider blocks when only that wins the seat" {
   expect choose(View { floor, beat: 10, rank: 1, hints: [] }) == :block
 }
 
+test "a rider doesn't count on a gap that will still be blocked" {
+  // The music stops on the next beat, with the Camel at inner 3 and the Horse at outer 7.
+  floor = laid_out([:in_gap(3), :on(:outer, 4), :on(:inner, 8)], [(:inner, 12), (:outer, 5)])
+  expect choose(View { floor, beat: 8, rank: 1, hints: [3, 8, 10] }) == :right
+}
+
 test "tells don't change a rider's luck, but their own hints do" (tells: List<Tell>) {
   var plain = dice(chase(7, [3, 4, 8])), told = dice(View { ..chase(7, [3, 4, 8]), tells })
   var other_hand = dice(chase(7, [3, 5, 8]))

@@ -24,3 +24,15 @@ test "straying says nothing about this beat if the seat is won anyway" {
   unopposed = laid_out([:on(:outer, 4), :on(:inner, 1)], [(:outer, 6)])
   expect given_by(unopposed, 5, 0, :left) == [Tell { rider: :you, beat: 6 }]
 }
+
+// You moved first and blocked gap 3. You move last on the next beat, so Ada can't use the gap to
+// meet the Camel at inner 3.
+fn shut_out() -> Floor { laid_out([:in_gap(3), :on(:outer, 2)], [(:inner, 12)]) }
+
+test "the outlook doesn't lead through a gap that will still be blocked" {
+  expect outlook(shut_out().after(1, :right), 1) == [4, 2, 2]
+}
+
+test "passing up a gap that will still be blocked isn't a tell" {
+  expect given_by(shut_out(), 5, 1, :left).all(seen => seen.beat != 6)
+}
