@@ -134,6 +134,10 @@ fn check_menu(edit game: Transcript, account: Account) {
     row = game.line()
     cells = words_of(row)
     expect cells[0] == word and cells[3] == "{own.steps}"
+    for ahead in 1..=min(2, 10 - account.beat) {
+      expect cells[3 + ahead] == "{after.fewest_steps(ahead)}"
+    }
+
     expect spot_at(cells[1], cells[2].to_int() else panic("no place")) == to
     expect row.ends_with(if won is some(dash) { "you get the {dash.animal}" } else { "NO SEAT" })
   }
@@ -257,6 +261,32 @@ fn Account.moves(self, name: Str) -> Map<Text, Spot> {
 
   moves
 }
+
+// Your shortest dash this many beats after the move that you've just made, if rivals keep out of
+// your way as far as their turns let them.
+fn Account.fewest_steps(self, ahead: Int) -> Int {
+  var later = copy self
+  for name in @order[@your_rank() + 1..] { later.step_aside(name) }
+  if ahead == 0 {
+    lengths = walked(later.spots["You"], later.blocked())
+    return later.animals.map((_, spot) => lengths[spot]).min() else panic("no animal")
+  }
+
+  later.turn_rings()
+  for name in copy later.order[..later.your_rank()] { later.step_aside(name) }
+  var options = List<Int>()
+  for _, to in later.moves("You") {
+    later.spots["You"] = to
+    options.push(later.fewest_steps(ahead - 1))
+  }
+
+  options.min() else panic("no move")
+}
+
+fn Account.your_rank(self) -> Size { @order.find("You") else panic("you're out") }
+
+// A rider's first move is "left" or "in", so it never blocks.
+fn Account.step_aside(edit self, name: Str) { @spots[name] = @moves(name).values()[0] }
 
 data Run { steps: Int, rank: Int, animal: Text, name: Text }
 

@@ -1,4 +1,5 @@
 import ./floor { scatter }
+import ./futures { best_dashes, crowded_turns }
 import ./layouts { laid_out }
 import ./round { Round }
 import ./tell { Tell }
@@ -50,6 +51,19 @@ test "a rider doesn't count on a gap that will still be blocked" {
   // The music stops on the next beat, with the Camel at inner 3 and the Horse at outer 7.
   floor = laid_out([:in_gap(3), :on(:outer, 4), :on(:inner, 8)], [(:inner, 12), (:outer, 5)])
   expect choose(View { floor, beat: 8, rank: 1, hints: [3, 8, 10] }) == :right
+}
+
+test "a rider who knows of a later stop heads for the shortest dash there can be" {
+  set_time_limit(120s)
+  for (floor, rank) in crowded_turns() {
+    bests =
+      Map.of(floor.legal_moves(rank), move => (move, best_dashes(floor.after(rank, move), rank)))
+    for ahead in 1..=2 {
+      hints = [3, 8, 9, 10].filter(beat => beat != 8 + ahead)
+      chosen = bests[choose(View { floor, beat: 8, rank, hints })]
+      expect bests.values().all(other => chosen[ahead] <= other[ahead])
+    }
+  }
 }
 
 test "tells don't change a rider's luck, but their own hints do" (tells: List<Tell>) {

@@ -1,3 +1,4 @@
+import ./futures { best_dashes, crowded_turns }
 import ./layouts { laid_out }
 
 // The Camel is two places ahead of you, and running away.
@@ -35,4 +36,20 @@ test "the outlook doesn't lead through a gap that will still be blocked" {
 
 test "passing up a gap that will still be blocked isn't a tell" {
   expect given_by(shut_out(), 5, 1, :left).all(seen => seen.beat != 6)
+}
+
+test "outlooks and later tells go by what the moves to come really allow" {
+  set_time_limit(120s)
+  for (floor, rank) in crowded_turns() {
+    moves = floor.legal_moves(rank)
+    bests = moves.map(move => best_dashes(floor.after(rank, move), rank))
+    for at, move in moves {
+      expect outlook(floor.after(rank, move), rank)[1..] == bests[at][1..]
+
+      told = given_by(floor, 5, rank, move).map(seen => seen.beat)
+      for ahead in 1..=2 {
+        expect told.has(5 + ahead) == bests.any(other => other[ahead] + 2 <= bests[at][ahead])
+      }
+    }
+  }
 }

@@ -1,0 +1,37 @@
+// Turns for tests to share, and a slow model of how near to a seat a rider can get from one.
+import random
+import ./carousel { Ring, Spot }
+import ./floor { Floor, Rider, scatter }
+
+// Floors of two to four riders, each with the rank of the one who's about to move. The riders crowd
+// around one gap, so that blocks often matter.
+pub fn crowded_turns() -> List<(Floor, Size)> {
+  var rng = random.new(1)
+  List.filled_by(1000, _ => {
+    riders = Rider.all[..rng.between(2, 4)]
+    var spots = List.filled_by(riders.size, _ => Spot.on(Ring.all[rng.below(2)], rng.between(2, 4)))
+    if rng.chance(0.2) { spots[rng.below(riders.size)] = :in_gap(6) }
+    if rng.chance(0.8) { spots[rng.below(riders.size)] = :in_gap(3) }
+    (Floor.new(riders, spots, scatter(riders, edit rng).seats), Size(rng.below(riders.size)))
+  })
+}
+
+// The shortest dash that a rider who has just moved could have, if the music stopped on this beat,
+// the next or the one after. It plays out every move that every rider could make.
+pub fn best_dashes(floor: Floor, rank: Size) -> List<Int> {
+  rider = floor.riders[rank]
+  var floors: List<Floor> = [floor], best = List<Int>()
+  for ahead in 0..3 {
+    if ahead > 0 { floors = floors.map(each => each.next_beat()) }
+    for mover in (if ahead == 0 { rank + 1 } else { 0 })..floor.riders.size {
+      moved = floors.flat_map(each => each.legal_moves(mover).map(move => each.after(mover, move)))
+      floors = Map.of(moved, each => (each.spots, each)).values()  // Drops the repeats.
+    }
+
+    at = floors[0].riders.find(rider) else panic("nobody leaves")
+    dashes = floors.flat_map(each => List.filled_by(each.seats.size, seat => each.steps(at, seat)))
+    best.push(dashes.min() else panic("no animal"))
+  }
+
+  best
+}
