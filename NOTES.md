@@ -20,6 +20,8 @@
 ## Other rules
 - Riders may share a place on a ring, but a gap holds only one.
 - A block lasts until the blocker's next move. A blocker's own dash starts with a step to either ring.
+- A beat's first mover is last on the next, so their block also bars everyone's next move. The menu,
+  the tells and the computer's plans all allow for that.
 - A rider who is beaten to one animal dashes for another, measured from where they stood.
 - A rider who is equally near two free animals takes the first in the alphabet.
 - Each round draws a new order, new starting places and new hints, and shares the animals evenly

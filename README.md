@@ -32,8 +32,8 @@ Your move? (left, right, help, quit)
 ```
 
 The `next` rows show where the animals will be a beat later. For later beats, the menu shows the
-closest that you could get if no gap were blocked. "As things stand" leaves out the moves still to
-come on this beat, which here is Dev's.
+closest that you could get if nobody made a new block. "As things stand" leaves out the moves still
+to come on this beat, which here is Dev's.
 
 ## What's proved
 The proofs are about calls that return, and stop short of the text that's read and printed.
@@ -72,7 +72,7 @@ The proofs are about calls that return, and stop short of the text that's read a
 ## What's only tested
 - Everything that's read and printed. [A referee](src/referee.tests) replays whole games from their
   text, and checks each move, board, order and dash, the whisper against the possible stops, and
-  the menu's first beat. The menu's later beats only have examples.
+  every row of the menu.
 - That the draws are fair: any beat from 3 to 10 may be the stop, a hand of hints doesn't point to
   it, and no starting place in the order is much better than another.
 - That the animals are shared evenly between the rings, and that a seed's stopping beats are the

@@ -150,6 +150,18 @@ pub fn Floor.after(self, rank: Size, move: Move) -> Floor {
   next
 }
 
+// Where a rider who has just moved can go on their next turn, if nobody makes a new block. The
+// first rider goes to the back, so theirs is the only block that lasts until then.
+pub fn Floor.onward_spots(self, rank: Size) -> List<Spot> {
+  require rank < @spots.size
+
+  if @spots[rank] is :on(_, place) and @spots[0] == :in_gap(place) {
+    return Move.all.filter_map(move => @destination(rank, move))
+  }
+
+  @spots[rank].neighbors()
+}
+
 // The length of a rider's dash to the seat with this index.
 pub fn Floor.steps(self, rank: Size, seat: Size) -> Int {
   require rank < @spots.size, seat < @seats.size

@@ -27,7 +27,7 @@ pub fn choose(view: View) -> Move uses nothing {
   for move in moves {
     floor = view.floor.after(view.rank, move)
     now = if odds[0] > 0.0 { odds[0] * risk_now(floor, view.rank, edit rng) } else { 0.0 }
-    risks.push(now + later[floor.spots[view.rank]])
+    risks.push(now + least_risk(floor.onward_spots(view.rank), later))
   }
 
   moves[risks.find_min_by(risk => risk) else panic("there's always a move")]
@@ -87,17 +87,18 @@ fn toward_a_seat(floor: Floor, rank: Size) -> Move {
     else panic("there's always a move")
 }
 
-// For each spot, the risk over the coming beats of the safest walk from there. `odds` starts with
-// the next beat.
+// For each spot, the risk of being there on the next beat, and of the safest walk on from it.
+// `odds` starts with the next beat.
 fn later_risks(seats: [Seat], odds: [F64]) -> Map<Spot, F64> {
   chance = odds.first() else return Map.of(all_spots, spot => (spot, 0.0))
   turned = seats.map(seat => seat.turned())
   exposure = exposures(turned)
   beyond = later_risks(turned, odds[1..])
-  Map.of(all_spots, spot => {
-    risks = spot.neighbors().map(next => chance * exposure[next] + beyond[next])
-    (spot, risks.min() else panic("there's always a move"))
-  })
+  Map.of(all_spots, spot => (spot, chance * exposure[spot] + least_risk(spot.neighbors(), beyond)))
+}
+
+fn least_risk(spots: [Spot], risks: Map<Spot, F64>) -> F64 {
+  spots.map(spot => risks[spot]).min() else panic("there's always a move")
 }
 
 // For each spot, the share of the floor that's nearer to a seat, with ties counted as half. This

@@ -1,5 +1,5 @@
 // What a move gives away. This is worked out from what everyone can see, so a tell can be a bluff.
-import ./carousel { Move, Spot }
+import ./carousel { Move }
 import ./dash
 import ./floor { Floor, Rider }
 
@@ -42,10 +42,10 @@ fn gives_up_a_seat(chosen: Floor, option: Floor, rank: Size) -> Bool {
 // few.
 pub fn outlook(floor: Floor, rank: Size) -> List<Int> {
   var closest: List<Int> = [floor.steps_to_nearest(rank)]
-  var seats = copy floor.seats, reach: List<Spot> = [floor.spots[rank]]
-  while closest.size < outlook_beats {
+  var seats = copy floor.seats, reach = floor.onward_spots(rank)
+  for ahead in 1..outlook_beats {
     seats = seats.map(seat => seat.turned())
-    reach = reach.flat_map(spot => spot.neighbors())
+    if ahead > 1 { reach = reach.flat_map(spot => spot.neighbors()) }
     closest.push(
       reach.map(spot => spot.steps_to_nearest(seats, [])).min() else panic("there's always a move")
     )
