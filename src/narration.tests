@@ -43,6 +43,15 @@ test "the menu previews each legal move, up to the last beat" {
   ]
 }
 
+test "the menu doesn't count a block that has to end before the music can stop" {
+  // Ada has yet to move on this beat, so she'll be out of the gap by the dash.
+  floor = laid_out([:on(:outer, 2), :in_gap(3)], [(:inner, 3)])
+  expect menu(View { ..seen_on(9), floor })[2..] == [
+    "  left   outer 1     3        5      NO SEAT",
+    "  right  outer 3     1        3      NO SEAT",
+  ]
+}
+
 test "the dash is told in order, with its ties" {
   expect scramble(trio(), 5, dash.settle(trio())).last_items(4) == [
     "Order for moves and ties: You, Ada, Bram",
