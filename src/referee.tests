@@ -129,12 +129,11 @@ fn check_menu(edit game: Transcript, account: Account) {
   for word, to in account.moves("You") {
     var after = copy account
     after.spots["You"] = to
-    own = after.dashes().first_where(dash => dash.name == "You") else panic("no animal")
     won = after.settled().first_where(dash => dash.name == "You")
     row = game.line()
     cells = words_of(row)
-    expect cells[0] == word and cells[3] == "{own.steps}"
-    for ahead in 1..=min(2, 10 - account.beat) {
+    expect cells[0] == word
+    for ahead in 0..=min(2, 10 - account.beat) {
       expect cells[3 + ahead] == "{after.fewest_steps(ahead)}"
     }
 

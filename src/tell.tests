@@ -38,15 +38,18 @@ test "passing up a gap that will still be blocked isn't a tell" {
   expect given_by(shut_out(), 5, 1, :left).all(seen => seen.beat != 6)
 }
 
-test "outlooks and later tells go by what the moves to come really allow" {
+test "outlooks and tells go by what the moves to come really allow" {
   set_time_limit(120s)
   for (floor, rank) in crowded_turns() {
     moves = floor.legal_moves(rank)
     bests = moves.map(move => best_dashes(floor.after(rank, move), rank))
+    seated = moves.map(move => dash.settle(floor.after(rank, move)).left_out != rank)
     for at, move in moves {
-      expect outlook(floor.after(rank, move), rank)[1..] == bests[at][1..]
+      expect outlook(floor.after(rank, move), rank) == bests[at]
 
       told = given_by(floor, 5, rank, move).map(seen => seen.beat)
+      had_better = any other in 0..moves.size { seated[other] and bests[other][0] < bests[at][0] }
+      expect told.has(5) == (had_better and not seated[at])
       for ahead in 1..=2 {
         expect told.has(5 + ahead) == bests.any(other => other[ahead] + 2 <= bests[at][ahead])
       }
