@@ -22,13 +22,15 @@
 - A block lasts until the blocker's next move. A blocker's own dash starts with a step to either ring.
 - A beat's first mover is last on the next, so their block also bars everyone's next move. The menu,
   the tells and the computer's plans all allow for that.
+- The menu's fewest steps don't count a block that has to end before the music can stop.
 - A rider who is beaten to one animal dashes for another, measured from where they stood.
 - A rider who is equally near two free animals takes the first in the alphabet.
 - Each round draws a new order, new starting places and new hints, and shares the animals evenly
   between the rings.
 - A rider looks unworried about this beat if their move leaves them seatless as things stand, when
   another would have put them nearer and in a seat. They look unworried about either of the next two
-  beats if another move could have got them at least two steps nearer by then.
+  beats if another move could have got them at least two steps nearer by then. "Nearer" goes by the
+  menu's fewest steps.
 - Each tell is announced once, and only for beats 3 to 10. You're told when yours changes a rival's move.
 - A computer rider always makes the same move from the same position, hints and tells.
 - A seed fixes every round's stopping beat, however you play.

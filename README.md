@@ -31,9 +31,9 @@ This beat is RISKY. Possible stops: 3 7 8 9 10
 Your move? (left, right, help, quit)
 ```
 
-The `next` rows show where the animals will be a beat later. For later beats, the menu shows the
-closest that you could get if nobody made a new block. "As things stand" leaves out the moves still
-to come on this beat, which here is Dev's.
+The `next` rows show where the animals will be a beat later. For each beat, the menu shows the
+shortest dash that you could have if nobody made a new block. "As things stand" leaves out the moves
+still to come on this beat, which here is Dev's.
 
 ## What's proved
 The proofs are about calls that return, and stop short of the text that's read and printed.

@@ -171,6 +171,11 @@ pub fn Floor.steps(self, rank: Size, seat: Size) -> Int {
   @spots[rank].steps_to(@seats[seat], @blocked_gaps())
 }
 
-pub fn Floor.steps_to_nearest(self, rank: Size) -> Int {
-  @spots[rank].steps_to_nearest(@seats, @blocked_gaps())
+// The shortest dash that a rider who has just moved can have, if the music stops on this beat.
+// Those who have yet to move will have left their gaps by then.
+pub fn Floor.fewest_steps(self, rank: Size) -> Int {
+  require rank < @spots.size
+
+  blocked = carousel.gaps.filter(gap => @spots[..rank].has(:in_gap(gap)))
+  @spots[rank].steps_to_nearest(@seats, blocked)
 }

@@ -83,7 +83,7 @@ fn imagined_move(floor: Floor, rank: Size, edit rng: random.Rng) -> Move {
 
 fn toward_a_seat(floor: Floor, rank: Size) -> Move {
   moves = floor.legal_moves(rank)
-  moves.min_by(move => floor.after(rank, move).steps_to_nearest(rank))
+  moves.min_by(move => floor.after(rank, move).fewest_steps(rank))
     else panic("there's always a move")
 }
 

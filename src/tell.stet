@@ -33,7 +33,7 @@ pub fn given_by(floor: Floor, beat: Int, rank: Size, move: Move) -> List<Tell> {
 // On the current beat, distance alone says nothing, since a rider who'll get a seat anyway may
 // stray.
 fn gives_up_a_seat(chosen: Floor, option: Floor, rank: Size) -> Bool {
-  chosen.steps_to_nearest(rank) > option.steps_to_nearest(rank)
+  chosen.fewest_steps(rank) > option.fewest_steps(rank)
     and dash.settle(chosen).left_out == rank
     and dash.settle(option).left_out != rank
 }
@@ -41,7 +41,7 @@ fn gives_up_a_seat(chosen: Floor, option: Floor, rank: Size) -> Bool {
 // The closest that a rider who has just moved can be to a seat, on this beat and each of the next
 // few.
 pub fn outlook(floor: Floor, rank: Size) -> List<Int> {
-  var closest: List<Int> = [floor.steps_to_nearest(rank)]
+  var closest: List<Int> = [floor.fewest_steps(rank)]
   var seats = copy floor.seats, reach = floor.onward_spots(rank)
   for ahead in 1..outlook_beats {
     seats = seats.map(seat => seat.turned())
