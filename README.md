@@ -58,8 +58,8 @@ The proofs are about calls that return, and stop short of the text that's read a
   only tested.
 
 **The secrets**
-- A round is dealt once, and no move changes its stopping beat or its hints. The music stops on
-  exactly that beat.
+- A round is dealt once, and nothing changes its stopping beat or its hints afterward. The music
+  stops on exactly that beat.
 - Each rider is told three different beats from 3 to 10, and the music never stops on one of them.
 - The view of a round that a rider is given holds their own hints. It doesn't depend on the stopping
   beat or on the others' hints, apart from what their moves have shown. Tells are worked out only

@@ -28,6 +28,9 @@ pub type Round {
   claim first_stop <= @stop and @beat <= @stop
   claim if @to_move is none { @beat == @stop }
 
+  // Once a round is dealt, nothing changes its stopping beat or its hints.
+  claim every method { @stop == old @stop and @hints == old @hints }
+
 // Three different beats, none of which everyone knows to be safe anyway.
 spec fn is_full_hand(hand: [Int]) -> Bool {
   hand.size == 3 and hand.all_distinct(beat => beat) and every beat in hand { 3 <= beat <= 10 }
@@ -76,7 +79,6 @@ pub proof fn view_keeps_secrets(a: Round, b: Round, rank: Size) {
 // Makes the next rider's move. After the last rider's, the music stops or the rings turn.
 pub fn Round.play(edit self, move: Move) {
   require @to_move is some(mover) and @floor.destination(mover, move) is not none
-  claim @stop == old @stop and @hints == old @hints
   claim is_permutation(@floor.riders, old @floor.riders)
 
   // Every rider gets one turn on every beat, and has to move.

@@ -38,6 +38,9 @@ fn play_music(edit round: Round, edit input: io.Reader) {
   claim is_permutation(round.floor.riders, old round.floor.riders)
   claim if succeeds { round.to_move is none }
 
+  // The music stops on the beat that was fixed beforehand.
+  claim if succeeds { (old round).stops_on(round.beat) }
+
   if round.floor.riders.find(:you) is some(rank) {
     Console.print(narration.whisper(round.view(rank)))
   }
