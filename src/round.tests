@@ -34,6 +34,18 @@ test "any beat from 3 to 10 may be the stop" {
 
 test "riders get different hints" { expect Set.of(dealt(1).hints.values()).size > 1 }
 
+test "two riders hold the same hand only by chance" {
+  // The stop leaves 35 hands, so two riders should hold the same one about 100 times.
+  rounds = List.filled_by(3500, seed => dealt(seed))
+  for later in 1..4 {
+    for earlier in 0..later {
+      expect 60
+        <= rounds.count(round => round.view(earlier).hints == round.view(later).hints)
+        <= 140
+    }
+  }
+}
+
 test "a hand of hints doesn't point to any one of the other five beats" {
   // There are 56 hands, so each pair of a hand and a stop should come up about 100 times.
   var pairs = Map<(List<Int>, Int), Int>()
