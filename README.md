@@ -68,6 +68,8 @@ The proofs are about calls that return, and stop short of the text that's read a
   else, not even a random generator.
 - Your whisper and your turns are written from your own view, and the real stop is always among
   that view's possible stops. Putting them into words is only tested.
+- You're told that a rival changes course exactly when your tells changed its move. That line isn't
+  part of your view: it depends on the rival's hints, and so gives away a little about them.
 
 ## What's only tested
 - Everything that's read and printed. [A referee](src/referee.tests) replays whole games from their

@@ -60,6 +60,9 @@ fn play_music(edit round: Round, edit input: io.Reader) {
 }
 
 fn rival_move(view: View) -> Move {
+  // A rival is said to change course exactly when it would have moved otherwise without your tells.
+  claim (narration.swayed.calls.size == 1) == rival.is_swayed_by(:you, view)
+
   if rival.is_swayed_by(:you, view) {
     Console.print(narration.swayed(view.floor.riders[view.rank]))
   }
