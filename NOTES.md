@@ -7,6 +7,14 @@
   block one by stepping into it, and must step out on the next beat, so it isn't standing still.
 - **How many people play?** One, against computer riders, since a shared screen can't keep hints
   private.
+- **May "Ada notices how calm you look" give away something of her hints?** Here it does, since only
+  a beat that she fears can change her move. If you've looked calm about just one beat that may be
+  the stop, that line raises its odds from about 26% to 40%. Without the line her hints would be more
+  private, but you couldn't see a bluff work.
+- **Should the menu's "as things stand" allow for the riders who still have to move?** Here it
+  doesn't. With five riders, nearly 1 row in 100 says that you get a seat, or don't, when every way
+  that they can move ends otherwise. It could say "sure", "maybe" or "no seat", which would do more
+  of the player's thinking.
 
 ## Rules that must always hold
 1. An animal seats one rider, and nobody takes two animals.

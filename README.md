@@ -76,10 +76,13 @@ The proofs are about calls that return, and stop short of the text that's read a
   text, and checks each move, board, order and dash, the whisper against the possible stops, and
   every row of the menu.
 - That the draws are fair: any beat from 3 to 10 may be the stop, a hand of hints doesn't point to
-  it, and no starting place in the order is much better than another.
+  it, two riders share a hand only by chance, and no starting place in the order is much better
+  than another.
 - That the animals are shared evenly between the rings, and that a seed's stopping beats are the
   same however you play.
-- Which moves look unworried, and how well computer riders play: they beat chasing the nearest seat,
-  do better with hints, and can be bluffed.
+- The menu's fewest steps, and which moves look unworried. Both are compared with
+  [a model](src/futures.tests) that plays out everyone's moves for three beats.
+- How well computer riders play: they beat chasing the nearest seat, do better with hints, can be
+  bluffed, and head for the shortest dash when they know that the stop is a beat or two away.
 - That a game ends, and doesn't crash. Some indexes, and the conditions that functions `require`,
   are checked at run time, and a bug there would stop the game.
