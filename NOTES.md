@@ -1,20 +1,10 @@
 # Notes
 
 ## Open questions about the spec
-- **Do the rings carry the riders too?** Here they carry only the animals, faster than anyone walks.
-  If riders were carried, they could hover by one animal all round, and hints would be worth little.
-- **What is a gap?** Here it's an opening in a rail between the rings, and the only way across. You
-  block one by stepping into it, and must step out on the next beat, so it isn't standing still.
-- **How many people play?** One, against computer riders, since a shared screen can't keep hints
-  private.
-- **May "Ada notices how calm you look" give away something of her hints?** Here it does, since only
-  a beat that she fears can change her move. If you've looked calm about just one beat that may be
-  the stop, that line raises its odds from about 26% to 40%. Without the line her hints would be more
-  private, but you couldn't see a bluff work.
-- **Should the menu's "as things stand" allow for the riders who still have to move?** Here it
-  doesn't. With five riders, nearly 1 row in 100 says that you get a seat, or don't, when every way
-  that they can move ends otherwise. It could say "sure", "maybe" or "no seat", which would do more
-  of the player's thinking.
+- **Should `help` at "Press Enter to hide this." hide the screen?** Here it doesn't count as the
+  answer. It prints the rules and asks again, as at every question, and the next answer hides it all.
+- **May the replay line be split?** Long names can't fit on it in 79 columns. Here it continues on an
+  indented line, so the two parts have to be joined when they're pasted into a shell.
 
 ## Rules that must always hold
 1. An animal seats one rider, and nobody takes two animals.
@@ -24,13 +14,22 @@
 5. Every hint is true: the music never stops on a beat that I was told is safe.
 6. Nobody stands still, and nobody is ever left without a move.
 7. Computer riders don't cheat: they know only their own hints and what everyone can see.
+8. While two or more people ride, and until the music stops, nothing printed outside my private
+   screen depends on my hints, except through the moves that I choose.
+9. A private screen shows only its owner's hints, and is hidden before play goes on.
+10. Nobody's hints are revealed before the music stops, and the reveal is exactly what each rider
+    was told.
 
 ## Other rules
+- The rings carry only the animals, and not the riders.
+- A gap is an opening in the rail between the rings, and the only way across. You block one by
+  stepping into it, and must step out on the next beat.
 - Riders may share a place on a ring, but a gap holds only one.
 - A block lasts until the blocker's next move. A blocker's own dash starts with a step to either ring.
 - A beat's first mover is last on the next, so their block also bars everyone's next move. The menu,
   the tells and the computer's plans all allow for that.
 - The menu's fewest steps don't count a block that has to end before the music can stop.
+- The menu's "as things stand" doesn't allow for the riders who still have to move.
 - A rider who is beaten to one animal dashes for another, measured from where they stood.
 - A rider who is equally near two free animals takes the first in the alphabet.
 - Each round draws a new order, new starting places and new hints, and shares the animals evenly
@@ -39,9 +38,30 @@
   another would have put them nearer and in a seat. They look unworried about either of the next two
   beats if another move could have got them at least two steps nearer by then. "Nearer" goes by the
   menu's fewest steps.
-- Each tell is announced once, and only for beats 3 to 10. You're told when yours changes a rival's move.
+- Each tell is announced once, and only for beats 3 to 10.
+- "Ada notices…" appears for each person, as listed, without whose tells she'd have moved otherwise.
+  It may give away a little about her hints.
+- Without `--people`, "Looking unworried" lists the rivals' tells about your possible stops. With it,
+  that line lists everyone's tells for this beat and all later ones, even when one person is left.
 - A computer rider always makes the same move from the same position, hints and tells.
 - A seed fixes every round's stopping beat, however you play.
 - A game's lines fit in 79 columns. A longer list of riders continues on an indented line.
-- Once you're out, you can watch the remaining rounds, with no hints.
+- Once every person is out, the remaining rounds can be watched. Their hints show only in the reveal.
+- The reveal follows the line that says who's out, in the order for ties, in every game.
 - A wrong answer costs no turn. The end of the input counts as quitting, which exits with 0.
+
+### With `--people`
+- It takes two to six names of 1 to 8 letters, A to Z. A name's initial is shown as a capital, and is
+  its mark on the board. The other letters stay as they were typed, as in McKay.
+- A bad name, the name You in any case, two names with one initial, fewer than two people, or more
+  people than riders is refused with exit 2, and a message that names `--people` and says why.
+- `--riders` counts everyone, and defaults to five, or six for six people. Computer riders fill up
+  from Ada, Bram, Cleo, Dev, Esme and Finn, skipping any whose initial a person has.
+- The people as listed, then the computer riders, take the places of You, Ada, Bram and so on, so
+  names never change a deal, a stop or a computer's move.
+- A round with two or more people begins with a private screen for each, as listed. Only `show` or `s`
+  opens one. It ends with 100 empty lines, even on quitting, or if the input ends or can't be read.
+- Such a round's turns leave out the possible stops. `peek` or `p` shows them on the mover's private
+  screen, after the whisper, and costs no move.
+- A round with one person has no private screens and no `peek`, and prints their hints openly.
+- `help` and `quit` work at every question, and quitting ends the game for everyone.
