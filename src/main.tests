@@ -14,6 +14,21 @@ fn refereed(riders: Int, seed: u64, lines: [Text]) {
   referee(game.stdout, typed, riders)
 }
 
+// Plays a game whose exact wording the owner gave.
+fn worded(options: Str, input: Str, expected: Str) {
+  with_tool(() => {
+    game = run_command(options, input: input)
+    expect (game.exit_code, game.stderr) == (0, "")
+    expect game.stdout == expected
+  })
+}
+
+const alone: Str = embed "golden/alone.txt"
+
+test "a game alone ends with the reveal, and has no peek" with scenarios {
+  worded("--riders 2 --seed 1", "peek\nright\nleft\nleft\n", alone)
+}
+
 test "a whole game keeps the rules" with scenarios {
   riders = each(2..=6)
   seed = each(1..=6)

@@ -1,4 +1,4 @@
-// What the player is told. Nothing here is given the stopping beat or another rider's hints.
+// What's printed. Nothing here is given the stopping beat, or more than one rider's hints.
 import unicode/wrapping
 import ./board
 import ./carousel { Move, Spot }
@@ -185,6 +185,11 @@ fn tie(floor: Floor, seating: Seating, at: Size) -> Text {
   names =
     level.map(rank => if floor.riders[rank] is :you { "you" } else { "{floor.riders[rank].title}" })
   if names.is_empty() { "" } else { ", winning a tie with {listed(names)}" }
+}
+
+// One rider's line of the reveal.
+pub fn knew(view: View) -> Text {
+  "  {view.floor.riders[view.rank].title} knew that {beats(view.hints)} were safe."
 }
 
 pub fn victory(winner: Rider) -> Text { "{doing(winner, "win", "wins")}, as the last rider left!" }

@@ -47,6 +47,7 @@ pub fn referee(printed: Str, typed: [Text], riders: Int) {
     expect game.line() == "=== Round {number}: {remaining.size} riders, {animals} ==="
     account = check_music(edit game, remaining)
     loser = check_dash(edit game, account)
+    check_reveal(edit game, account)
     remaining.retain(name => name != loser)
   }
 
@@ -202,6 +203,16 @@ fn check_dash(edit game: Transcript, account: Account) -> Text {
   verb = if loser == "You" { "are" } else { "is" }
   expect game.line() == "{loser} {verb} left without a seat, and out of the game."
   loser
+}
+
+fn check_reveal(edit game: Transcript, account: Account) {
+  for name in account.order {
+    line = game.line()
+    [a, b, c] = words_of(line).filter_map(word => word.to_int()) else panic("not three hints")
+    expect line == "  {name} knew that beats {a}, {b} and {c} were safe."
+    expect 3 <= a < b < c <= 10 and not [a, b, c].has(account.beat)
+    if name == "You" { expect account.hints == [a, b, c] }
+  }
 }
 
 fn Account.see_order(edit self, order: [Text]) {

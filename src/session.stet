@@ -28,6 +28,7 @@ pub fn play(count: RiderCount, seed: u64) {
     print_lines(["", narration.round_title(number, round.floor)])
     play_music(edit round, edit input)
     print_lines(narration.scramble(round.floor, round.beat, game.finish(round)))
+    reveal_hints(round)
     Console.print("")
   }
 
@@ -57,6 +58,10 @@ fn play_music(edit round: Round, edit input: io.Reader) {
     round.play(move)
     Console.print(narration.moved(view.floor, rank, move, round.tells[view.tells.size..]))
   }
+}
+
+fn reveal_hints(round: Round) {
+  for rank in 0..round.floor.riders.size { Console.print(narration.knew(round.view(rank))) }
 }
 
 fn rival_move(view: View) -> Move {
