@@ -41,7 +41,7 @@ fn preview_at(seats: [Seat], ring: Ring, place: Place) -> Text {
 fn riders_at(floor: Floor, spot: Spot) -> Text? {
   var marks = ""
   for rank, rider in floor.riders {
-    if floor.spots[rank] == spot { marks.add(rider.mark) }
+    if floor.spots[rank] == spot { marks.add(rider.mark()) }
   }
 
   if marks.is_empty() { none } else { marks }

@@ -25,3 +25,9 @@ test "every rider fits on one place" {
   expect draw(floor)[5].ends_with("@ABCDE")
   expect draw(floor).all(line => line.size < 80)
 }
+
+test "a person's mark is their initial" {
+  floor = laid_out([:on(:outer, 1), :in_gap(3)], [(:outer, 1)], [:person("Mia"), :finn])
+  expect draw(floor)[3].starts_with("         M     .")
+  expect draw(floor)[4].starts_with("rail   =============[F]===")
+}

@@ -2,13 +2,30 @@
 import random
 import ./carousel { Animal, Move, Place, Ring, Seat, Spot }
 
-pub table Rider | title: Str | mark: Str {
-  you           | "You"      | "@"
-  ada           | "Ada"      | "A"
-  bram          | "Bram"     | "B"
-  cleo          | "Cleo"     | "C"
-  dev           | "Dev"      | "D"
-  esme          | "Esme"     | "E"
+pub type Name = Text where 1 <= it.size <= 8 and it.bytes.all(byte => byte.is_letter())
+
+// Someone who plays alone is `you`, and people who share a terminal go by their names.
+pub type Rider = you | person(Name) | ada | bram | cleo | dev | esme | finn
+
+pub const computer_riders: List<Rider> = [:ada, :bram, :cleo, :dev, :esme, :finn]
+
+pub fn Rider.is_person(self) -> Bool { self is :you | :person(_) }
+
+pub fn Rider.title(self) -> Text {
+  match self {
+    :you => "You"
+    :person(name) => name
+    :ada => "Ada"
+    :bram => "Bram"
+    :cleo => "Cleo"
+    :dev => "Dev"
+    :esme => "Esme"
+    :finn => "Finn"
+  }
+}
+
+pub fn Rider.mark(self) -> Text {
+  if self is :you { "@" } else { @title().first_bytes(1) }
 }
 
 pub const max_riders = 6

@@ -1,4 +1,4 @@
-import ./layouts { laid_out }
+import ./layouts { cast, laid_out }
 
 test "a blocked gap can't be crossed or entered until the blocker leaves" {
   open = laid_out([:on(:outer, 3), :on(:inner, 3)], [(:outer, 4)])
@@ -29,7 +29,7 @@ test "between beats the animals pass the riders, and the first rider goes to the
 test "animals start apart, and are shared evenly between the rings" (seed: u32) {
   for count in 2..=max_riders {
     var rng = random.new(seed)
-    floor = scatter(Rider.all[..count], edit rng)
+    floor = scatter(cast[..count], edit rng)
     outer = floor.seats.count(seat => seat.ring == :outer)
     expect Set.of(floor.seats.map(seat => seat.place)).size == count - 1
     expect (2 * outer - floor.seats.size).abs() <= 1

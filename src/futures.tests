@@ -1,14 +1,15 @@
 // Turns for tests to share, and a slow model of how near to a seat a rider can get from one.
 import random
 import ./carousel { Ring, Spot }
-import ./floor { Floor, Rider, scatter }
+import ./floor { Floor, scatter }
+import ./layouts { cast }
 
 // Floors of two to four riders, each with the rank of the one who's about to move. The riders crowd
 // around one gap, so that blocks often matter.
 pub fn crowded_turns() -> List<(Floor, Size)> {
   var rng = random.new(1)
   List.filled_by(1000, _ => {
-    riders = Rider.all[..rng.between(2, 4)]
+    riders = cast[..rng.between(2, 4)]
     var spots = List.filled_by(riders.size, _ => Spot.on(Ring.all[rng.below(2)], rng.between(2, 4)))
     if rng.chance(0.2) { spots[rng.below(riders.size)] = :in_gap(6) }
     if rng.chance(0.8) { spots[rng.below(riders.size)] = :in_gap(3) }

@@ -1,7 +1,7 @@
 // A whole game: rounds are played until one rider remains.
 import random
 import ./dash { Seating }
-import ./floor { Rider, max_riders, scatter }
+import ./floor { Rider, computer_riders, max_riders, scatter }
 import ./round { Round }
 
 pub type RiderCount = Int where 2 <= it <= max_riders
@@ -12,7 +12,7 @@ pub type Game { pub readonly riders: List<Rider> }
 pub fn Game.new(count: RiderCount) -> Game {
   claim result.riders.size == count and result.riders.has(:you)
 
-  Game { riders: Rider.all[..count] }
+  Game { riders: [Rider.you] + computer_riders[..count - 1] }
 }
 
 pub fn Game.winner(self) -> Rider? {

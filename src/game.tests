@@ -1,3 +1,5 @@
+import ./layouts { cast }
+
 test "one rider leaves each round until one remains" (count: RiderCount, seed: u32) {
   var game = Game.new(count), rng = random.new(seed), gone = List<Rider>()
   while game.winner() is none {
@@ -9,7 +11,7 @@ test "one rider leaves each round until one remains" (count: RiderCount, seed: u
     }
 
     gone.push(round.floor.riders[game.finish(round).left_out])
-    expect Set.of(game.riders + gone) == Set.of(Rider.all[..count])
+    expect Set.of(game.riders + gone) == Set.of(cast[..count])
   }
 
   expect gone.size == count - 1

@@ -23,7 +23,7 @@ fn fitted(line: Str) -> List<Text> {
 
 // A rider as a sentence's subject, with the form of the verb that agrees.
 fn doing(rider: Rider, you_form: Str, other_form: Str) -> Text {
-  "{rider.title} {if rider is :you { you_form } else { other_form }}"
+  "{rider.title()} {if rider is :you { you_form } else { other_form }}"
 }
 
 fn listed(items: [Text]) -> Text {
@@ -42,8 +42,8 @@ fn located(spot: Spot) -> Text {
   }
 }
 
-fn order(floor: Floor) -> Text {
-  "Order for moves and ties: {floor.riders.map(rider => rider.title).join(", ")}"
+fn order(floor: Floor) -> List<Text> {
+  fitted("Order for moves and ties: {floor.riders.map(rider => rider.title()).join(", ")}")
 }
 
 pub fn round_title(number: Int, floor: Floor) -> Text {
@@ -69,8 +69,9 @@ pub fn moved(floor: Floor, rank: Size, move: Move, tells: [Tell]) -> Text {
   "{sentence}, looking unworried about {beats(tells.map(seen => seen.beat))}."
 }
 
-pub fn swayed(rider: Rider) -> Text {
-  "{rider.title} notices how calm you look, and changes course."
+pub fn swayed(rider: Rider, person: Rider) -> Text {
+  looks = if person is :you { "you look" } else { "{person.title()} looks" }
+  "{rider.title()} notices how calm {looks}, and changes course."
 }
 
 // Everything that the player needs in order to choose a move.
@@ -80,7 +81,7 @@ pub fn turn(view: View) -> List<Text> {
 
   var lines: List<Text> = [""]
   lines += board.draw(view.floor)
-  lines += ["", order(view.floor), prospects(view)]
+  lines += [""] + order(view.floor) + [prospects(view)]
   if unworried(view) is some(line) { lines += fitted(line) }
   lines + menu(view)
 }
@@ -113,7 +114,7 @@ fn prospects(view: View) -> Text {
 fn unworried(view: View) -> Text? {
   notes = possible_stops(view).filter_map(beat => {
     tells = view.tells.filter(seen => seen.beat == beat and seen.rider != :you)
-    names = tells.map(seen => "{seen.rider.title}")
+    names = tells.map(seen => seen.rider.title())
     if names.is_empty() { none } else { some("{listed(names)} about {beat}") }
   })
 
@@ -150,7 +151,9 @@ fn menu_row(move: Str, to: Str, by_beat: [Text], fate: Str) -> Text {
 
 pub fn question(view: View) -> Text {
   words = view.floor.legal_moves(view.rank).map(move => move.word)
-  "Your move? ({words.join(", ")}, help, quit)"
+  mover = view.floor.riders[view.rank]
+  whose = if mover is :you { "Your" } else { "{mover.title()}, your" }
+  "{whose} move? ({words.join(", ")}, help, quit)"
 }
 
 // Shows the floor as the music stopped, and each dash in the order that it was settled.
@@ -160,7 +163,7 @@ pub fn scramble(floor: Floor, beat: Int, seating: Seating) -> List<Text> {
 
   var lines: List<Text> = ["", "*** The music stops on beat {beat}! ***", ""]
   lines += board.draw(floor)
-  lines += ["", order(floor)]
+  lines += [""] + order(floor)
   for at, won in seating.dashes {
     rider = floor.riders[won.rank]
     action = if won.steps == 0 {
@@ -183,13 +186,13 @@ fn tie(floor: Floor, seating: Seating, at: Size) -> Text {
   on_foot = seating.dashes[at + 1..].map(later => later.rank) + [seating.left_out]
   level = on_foot.filter(rank => floor.steps(rank, won.seat) == won.steps)
   names =
-    level.map(rank => if floor.riders[rank] is :you { "you" } else { "{floor.riders[rank].title}" })
+    level.map(rank => if floor.riders[rank] is :you { "you" } else { floor.riders[rank].title() })
   if names.is_empty() { "" } else { ", winning a tie with {listed(names)}" }
 }
 
 // One rider's line of the reveal.
 pub fn knew(view: View) -> Text {
-  "  {view.floor.riders[view.rank].title} knew that {beats(view.hints)} were safe."
+  "  {view.floor.riders[view.rank].title()} knew that {beats(view.hints)} were safe."
 }
 
 pub fn victory(winner: Rider) -> Text { "{doing(winner, "win", "wins")}, as the last rider left!" }

@@ -1,8 +1,11 @@
 import ./carousel { Place, Ring }
-import ./layouts { laid_out }
+import ./layouts { cast, laid_out }
 
-fn trio() -> Floor {
-  laid_out([:on(:outer, 3), :on(:outer, 5), :on(:inner, 8)], [(:outer, 4), (:inner, 8)])
+const mia = Rider.person("Mia")
+const tom = Rider.person("Tom")
+
+fn trio(riders: [Rider] = cast) -> Floor {
+  laid_out([:on(:outer, 3), :on(:outer, 5), :on(:inner, 8)], [(:outer, 4), (:inner, 8)], riders)
 }
 
 fn seen_on(beat: Int, tells: [Tell] = []) -> View {
@@ -67,6 +70,27 @@ test "a tie among many riders is continued on the next line" {
   lines = scramble(crowd, 5, dash.settle(crowd))
   expect lines.all(line => line.size < 80)
   expect lines.join("\n").contains("a tie with Ada, Bram, Cleo, Dev\n    and Esme.\n")
+}
+
+test "people are called by their names" {
+  floor = trio([mia, tom, :ada])
+  expect question(View { ..seen_on(1), floor, rank: 1 }).starts_with("Tom, your move? (left, ")
+  expect moved(floor, 0, :left, []) == "Mia steps left to outer 2."
+  expect swayed(:ada, mia) == "Ada notices how calm Mia looks, and changes course."
+  expect scramble(floor, 5, dash.settle(floor)).last_items(2) == [
+    "  Mia dashes 1 step to the Camel, winning a tie with Tom.",
+    "Tom is left without a seat, and out of the game.",
+  ]
+  expect victory(mia) == "Mia wins, as the last rider left!"
+}
+
+test "an order of six long names is continued on the next line" {
+  people = ["A", "B", "C", "D", "E", "F"].map(letter => Rider.person(letter.repeat(8)))
+  mounts = [1, 2, 3, 4, 5].map(place => (Ring.outer, Place(place)))
+  expect order(laid_out(List.filled(6, Spot.on(:outer, 1)), mounts, people)) == [
+    "Order for moves and ties: AAAAAAAA, BBBBBBBB, CCCCCCCC, DDDDDDDD, EEEEEEEE,",
+    "    FFFFFFFF",
+  ]
 }
 
 test "a refusal gives its reason" {

@@ -1,6 +1,6 @@
 import ./floor { scatter }
 import ./futures { best_dashes, crowded_turns }
-import ./layouts { laid_out }
+import ./layouts { cast, laid_out }
 import ./round { Round }
 import ./tell { Tell }
 
@@ -80,7 +80,7 @@ type Style = aimless | greedy | without_hints | without_tells | same
 fn losses(style: Style, rounds: Int) -> Int {
   var lost = 0
   for seed in 0..rounds {
-    var rng = random.new(seed), riders = copy Rider.all[..4]
+    var rng = random.new(seed), riders = copy cast[..4]
     rng.shuffle(edit riders)
     var round = Round.new(scatter(riders, edit rng), edit rng)
     while round.to_move is some(rank) {
@@ -113,10 +113,10 @@ test "no starting place in the order is much better than another" {
   var lost = Map<Rider, Int>()
   for seed in 0..1200 {
     var rng = random.new(seed)
-    var round = Round.new(scatter(Rider.all[..4], edit rng), edit rng)
+    var round = Round.new(scatter(cast[..4], edit rng), edit rng)
     while round.to_move is some(rank) { round.play(choose(round.view(rank))) }
     lost.increment(round.floor.riders[dash.settle(round.floor).left_out])
   }
 
-  for rider in Rider.all[..4] { expect 240 <= lost[rider] <= 360 }
+  for rider in cast[..4] { expect 240 <= lost[rider] <= 360 }
 }

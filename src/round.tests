@@ -1,9 +1,9 @@
-import ./floor { Rider, scatter }
-import ./layouts { laid_out }
+import ./floor { scatter }
+import ./layouts { cast, laid_out }
 
 fn dealt(seed: Int) -> Round {
   var rng = random.new(seed)
-  Round.new(scatter(Rider.all[..4], edit rng), edit rng)
+  Round.new(scatter(cast[..4], edit rng), edit rng)
 }
 
 test "whatever riders do, the music stops on the same beat, which nobody was told is safe" (

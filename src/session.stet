@@ -69,7 +69,7 @@ fn rival_move(view: View) -> Move {
   claim (narration.swayed.calls.size == 1) == rival.is_swayed_by(:you, view)
 
   if rival.is_swayed_by(:you, view) {
-    Console.print(narration.swayed(view.floor.riders[view.rank]))
+    Console.print(narration.swayed(view.floor.riders[view.rank], :you))
   }
 
   rival.choose(view)
