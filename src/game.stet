@@ -1,18 +1,17 @@
 // A whole game: rounds are played until one rider remains.
 import random
 import ./dash { Seating }
-import ./floor { Rider, computer_riders, max_riders, scatter }
+import ./floor { Rider, max_riders, scatter }
+import ./lineup { Lineup }
 import ./round { Round }
-
-pub type RiderCount = Int where 2 <= it <= max_riders
 
 pub type Game { pub readonly riders: List<Rider> }
   claim 1 <= @riders.size <= max_riders and @riders.all_distinct(rider => rider)
 
-pub fn Game.new(count: RiderCount) -> Game {
-  claim result.riders.size == count and result.riders.has(:you)
+pub fn Game.new(lineup: Lineup) -> Game {
+  claim result.riders == lineup.riders
 
-  Game { riders: [Rider.you] + computer_riders[..count - 1] }
+  Game { riders: lineup.riders }
 }
 
 pub fn Game.winner(self) -> Rider? {

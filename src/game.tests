@@ -1,7 +1,8 @@
 import ./layouts { cast }
+import ./lineup { RiderCount }
 
 test "one rider leaves each round until one remains" (count: RiderCount, seed: u32) {
-  var game = Game.new(count), rng = random.new(seed), gone = List<Rider>()
+  var game = Game.new(Lineup.alone(count)), rng = random.new(seed), gone = List<Rider>()
   while game.winner() is none {
     var round = game.deal(edit rng)
     expect round.floor.seats.size == count - gone.size - 1
@@ -18,7 +19,7 @@ test "one rider leaves each round until one remains" (count: RiderCount, seed: u
 }
 
 test "each round draws a new order, and new places for the riders and the animals" {
-  game = Game.new(3)
+  game = Game.new(Lineup.alone(3))
   var rng = random.new(1)
   floors = List.filled_by(300, _ => game.deal(edit rng).floor)
   expect Set.of(floors.map(floor => floor.riders)).size == 6

@@ -1,6 +1,7 @@
 import cli
 import io
-import ./game { Game, RiderCount }
+import ./game { Game }
+import ./lineup { Lineup, RiderCount }
 import ./narration
 import ./rival
 import ./round { Round, View }
@@ -46,7 +47,7 @@ Options is cli.Cli
 fn main() -> u8 {
   options = cli.read<Options>("carousel") catch e { return cli.report(e) }
   seed = options.seed else u64(Random.below(1_000_000_000))
-  session.play(options.riders, seed) catch e {
+  session.play(Lineup.alone(options.riders), seed) catch e {
     match e {
       session.Quit(_) => Console.print("You step off the carousel.")
       io.Error(reason) => return io.report(1, "carousel: {reason}")

@@ -2,7 +2,8 @@
 import io
 import random
 import ./carousel { Move }
-import ./game { Game, RiderCount }
+import ./game { Game }
+import ./lineup { Lineup }
 import ./narration
 import ./rival
 import ./round { Round, View }
@@ -12,13 +13,13 @@ const help: Str = embed "help.txt"
 // The player typed "quit", or their input ended.
 pub type Quit {}
 
-pub fn play(count: RiderCount, seed: u64) {
+pub fn play(lineup: Lineup, seed: u64) {
   // Unless the player quits, rounds are played until one rider remains.
-  claim if succeeds { Game.finish.calls.size == count - 1 }
+  claim if succeeds { Game.finish.calls.size == lineup.riders.size - 1 }
 
-  var game = Game.new(count), rng = random.new(seed), input = io.stdin()
+  var game = Game.new(lineup), rng = random.new(seed), input = io.stdin()
   print_lines(["MUSICAL CAROUSEL SEATS", "", help.trim_end()])
-  for number in 1..count {
+  for number in 1..lineup.riders.size {
     if number > 1 {
       verb = if game.riders.has(:you) { "play" } else { "watch" }
       _ = ask("Press Enter to {verb} round {number}, or type quit.", edit input)
