@@ -109,6 +109,9 @@ pub fn Floor.next_beat(self) -> Floor {
 
 fn rotated<T: Copy>(items: [T]) -> List<T> { items[1..] + [items[0]] }
 
+// Whether several people ride, and so have to keep their hints from each other.
+pub fn Floor.is_shared(self) -> Bool { @riders.count(rider => rider.is_person()) >= 2 }
+
 pub fn Floor.blocked_gaps(self) -> List<Place> {
   claim every place: Place {
     result.has(place) == (place % 3 == 0 and @spots.has(:in_gap(place)))

@@ -74,14 +74,15 @@ pub fn swayed(rider: Rider, person: Rider) -> Text {
   "{rider.title()} notices how calm {looks}, and changes course."
 }
 
-// Everything that the player needs in order to choose a move.
+// Everything that a person needs in order to choose a move, apart from what others mustn't see.
 pub fn turn(view: View) -> List<Text> {
   claim before board.draw(shown) { shown == view.floor }
   claim before order(shown) { shown == view.floor }
 
   var lines: List<Text> = [""]
   lines += board.draw(view.floor)
-  lines += [""] + order(view.floor) + [prospects(view)]
+  lines += [""] + order(view.floor)
+  if not view.floor.is_shared() { lines.push(prospects(view)) }
   if unworried(view) is some(line) { lines += fitted(line) }
   lines + menu(view)
 }
@@ -110,9 +111,17 @@ fn prospects(view: View) -> Text {
   "{now} Possible stops: {stops.map(beat => "{beat}").join(" ")}"
 }
 
-// The rivals' tells about beats that the player still has to fear.
+// Someone who plays alone is reminded of the rivals' tells about beats that they still have to
+// fear. People who share a terminal get every tell from this beat on, since leaving out the mover's
+// safe beats would give those away.
 fn unworried(view: View) -> Text? {
-  notes = possible_stops(view).filter_map(beat => {
+  recalled = if view.floor.riders[view.rank] is :you {
+    possible_stops(view)
+  } else {
+    List.filled_by(last_stop - view.beat + 1, ahead => view.beat + ahead)
+  }
+
+  notes = recalled.filter_map(beat => {
     tells = view.tells.filter(seen => seen.beat == beat and seen.rider != :you)
     names = tells.map(seen => seen.rider.title())
     if names.is_empty() { none } else { some("{listed(names)} about {beat}") }

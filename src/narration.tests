@@ -28,6 +28,26 @@ test "only rivals' tells about possible stops are recalled" {
   expect unworried(seen_on(7, tells)) is none
 }
 
+test "a named person is reminded of every tell from this beat on, whatever their hints" {
+  second = each(tom, Rider.bram)
+  tells = [(Rider.ada, 4), (mia, 10), (:ada, 7), (mia, 5), (mia, 7)].map(((rider, beat)) => Tell {
+    rider,
+    beat,
+  })
+
+  expect unworried(View { ..seen_on(5, tells), floor: trio([mia, second, :ada]) })
+    == "Looking unworried: Mia about 5; Ada and Mia about 7; Mia about 10"
+}
+
+test "a turn shows the possible stops only if one person rides" {
+  last_person = turn(View { ..seen_on(6), floor: trio([mia, :bram, :ada]) })
+  expect last_person.has("This beat is RISKY. Possible stops: 6 8 9")
+
+  watched = View { ..seen_on(each(1..=10)), floor: trio([mia, tom, :ada]) }
+  expect turn(watched) == turn(View { ..watched, hints: [] })
+  expect not turn(watched).any(line => line.lower_ascii().contains("this beat"))
+}
+
 test "a move is reported with its tells" {
   expect moved(trio(), 0, :block, []) == "You block gap 3."
   expect moved(trio(), 0, :cross, []) == "You cross to inner 3."

@@ -69,6 +69,14 @@ pub fn Round.view(self, rank: Size) -> View {
   View { floor: @floor, beat: @beat, rank, hints: @hints[@floor.riders[rank]], tells: @tells }
 }
 
+// What everyone knows, from where this rider stands. It has no hints.
+pub fn Round.public_view(self, rank: Size) -> View {
+  require rank < @floor.riders.size
+  claim result == View { floor: @floor, beat: @beat, rank, hints: [], tells: @tells }
+
+  View { floor: @floor, beat: @beat, rank, hints: [], tells: @tells }
+}
+
 // A view is the same whatever the stopping beat is, and whatever the others were told.
 pub proof fn view_keeps_secrets(a: Round, b: Round, rank: Size) {
   require a.floor == b.floor, a.beat == b.beat, a.tells == b.tells, rank < a.floor.riders.size

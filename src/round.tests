@@ -75,6 +75,13 @@ test "everyone sees a tell, unless it's about a beat that's safe anyway" {
   expect round.view(1).tells == [Tell { rider: :you, beat: 3 }]
 }
 
+test "the public view is a rider's own, without the hints" {
+  var round = dealt(1)
+  for _ in 0..6 { round.play(:left) }
+  rank = each(0..4)
+  expect round.public_view(rank) == View { ..round.view(rank), hints: [] }
+}
+
 test "a tell is remembered once, and only about beats 3 to 10" {
   known = [Tell { rider: :ada, beat: 9 }]
   given = [2, 3, 9, 10, 11].map(beat => Tell { rider: :ada, beat })
