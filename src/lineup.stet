@@ -52,3 +52,5 @@ fn has_mark_of(riders: [Rider], other: Rider) -> Bool {
 }
 
 pub fn Lineup.people(self) -> List<Rider> { @riders.filter(rider => rider.is_person()) }
+
+pub fn Lineup.is_alone(self) -> Bool { @riders.has(:you) }

@@ -9,7 +9,7 @@ import ./session
 
 // A computer rider's every move is the one that it chooses from its own view.
 claim before Round.play(state, move) {
-  if state.to_move is some(rank) and state.floor.riders[rank] != :you {
+  if state.to_move is some(rank) and not state.floor.riders[rank].is_person() {
     move == rival.choose(state.view(rank))
   }
 }
@@ -36,24 +36,31 @@ claim before narration.scramble(floor, beat, seating) {
     and state.beat == beat
 }
 
-// Musical chairs on a carousel, against computer riders.
+// Musical chairs on a carousel, against friends and computer riders.
 data Options {
-  riders: RiderCount = 5,  // how many ride, including you
-  seed: u64?,              // replay the game with this number
+  riders: RiderCount?,  // how many ride in all: five by default, or six for six people
+  seed: u64?,           // replay the game with this number
+  people: Text?,        // two to six people who share this terminal, as in Mia,Tom
 }
 
-Options is cli.Cli
+Options is cli.Cli { people as "--people NAMES" }
+
+fn Options.lineup(self) -> Lineup {
+  names = @people else return Lineup.alone(@riders)
+  Lineup.named(names, @riders)
+}
 
 fn main() -> u8 {
   options = cli.read<Options>("carousel") catch e { return cli.report(e) }
+  chosen = options.lineup() catch e { return cli.report(cli.invalid("carousel", e.message)) }
   seed = options.seed else u64(Random.below(1_000_000_000))
-  session.play(Lineup.alone(options.riders), seed) catch e {
+  session.play(chosen, seed) catch e {
     match e {
       session.Quit(_) => Console.print("You step off the carousel.")
       io.Error(reason) => return io.report(1, "carousel: {reason}")
     }
   }
 
-  Console.print("To ride this one again: --riders {options.riders} --seed {seed}")
+  for line in narration.replay(chosen, seed) { Console.print(line) }
   0
 }

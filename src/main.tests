@@ -14,19 +14,26 @@ fn refereed(riders: Int, seed: u64, lines: [Text]) {
   referee(game.stdout, typed, riders)
 }
 
+const hidden = "\n".repeat(100)
+
 // Plays a game whose exact wording the owner gave.
 fn worded(options: Str, input: Str, expected: Str) {
   with_tool(() => {
     game = run_command(options, input: input)
     expect (game.exit_code, game.stderr) == (0, "")
-    expect game.stdout == expected
+    expect game.stdout == expected.replace("[100 empty lines]\n", hidden)
   })
 }
 
 const alone: Str = embed "golden/alone.txt"
+const six_people: Str = embed "golden/six_people.txt"
 
 test "a game alone ends with the reveal, and has no peek" with scenarios {
   worded("--riders 2 --seed 1", "peek\nright\nleft\nleft\n", alone)
+}
+
+test "six people make six riders, and the end of the input hides a screen" with scenarios {
+  worded("--seed 11 --people Mia,Tom,Zoe,Raj,Kim,Li", "show\n\nshow\n", six_people)
 }
 
 test "a whole game keeps the rules" with scenarios {
@@ -97,5 +104,74 @@ test "you're told when a rival acts on your calm, and only after you've shown it
     (before, after) = output.cut_text("Cleo notices how calm you look")
     expect after is not none
     expect before.contains("You step right to outer 1, looking unworried about beat 3.")
+  })
+}
+
+test "a bad list of people is refused, and the message says why" with scenarios {
+  (options, why) = each(
+    ("--people Mia,max", "same initial"),
+    ("--riders 2 --people Mia,Tom,Zoe", "more people"),
+    ("--people A,B,C,D,E,F,G", "more people"),
+    ("--people Mia,you", "name You"),
+    ("--people Mia,R2", "1 to 8 letters"),
+    ("--people=", "1 to 8 letters"),
+    ("--people Mia", "at least two"),
+  )
+  with_tool(() => {
+    refused = run_command(options)
+    expect (refused.exit_code, refused.stdout) == (2, "")
+    expect refused.stderr.contains("--people") and refused.stderr.contains(why)
+  })
+}
+
+// What's printed from the first private screen until the game is quit.
+fn first_screens(input: Str) -> Text {
+  output = run_command("--riders 2 --seed 7 --people Mia,Tom", input: input).stdout
+  (_, some(round)) = output.cut_text("1 animal ===\n") else panic("no round")
+  (screens, some(_)) = round.cut_text("You step off the carousel.") else panic("no end")
+  screens
+}
+
+const call_mia = "Everyone but Mia, look away. Mia, type show.\n"
+const call_tom = "Everyone but Tom, look away. Tom, type show.\n"
+const mias_whisper = "The organist whispers to you: \"It won't stop on beats 4, 6 and 7.\"\n"
+const offer_to_hide = "Press Enter to hide this.\n"
+
+test "only show opens a private screen" with scenarios {
+  with_tool(() => {
+    expect first_screens("\nleft\npeek\nsh\nshow me\nquit\nshow\n") == call_mia.repeat(6)
+    for answer in ["show", "s", " SHOW "] {
+      expect first_screens("{answer}\n") == call_mia + mias_whisper + offer_to_hide + hidden
+    }
+  })
+}
+
+test "a private screen is hidden, whatever the answer" with scenarios {
+  with_tool(() => {
+    screen = call_mia + mias_whisper + offer_to_hide + hidden
+    expect first_screens("show\nquit\nshow\n") == screen
+    for answer in ["", "show", "left", "é"] {
+      expect first_screens("show\n{answer}\n") == screen + call_tom
+    }
+  })
+}
+
+test "help works at both of a private screen's questions" with scenarios {
+  with_tool(() => {
+    rules = narration.rules(Lineup.named("Mia,Tom")) + "\n"
+    opening = call_mia + rules + call_mia + mias_whisper
+    closing = offer_to_hide + rules + offer_to_hide + hidden
+    expect first_screens("help\nshow\nh\n\n") == opening + closing + call_tom
+  })
+}
+
+test "a replay line with long names is continued, and still replays the game" with scenarios {
+  with_tool(() => {
+    input = "show\nright\n".repeat(20)
+    people = "aaaaaaaa,bbbbbbbb,cccccccc,dddddddd,eeeeeeee,ffffffff"
+    first = run_command("--seed 18446744073709551615 --people {people}", input: input)
+    expect first.stdout.lines().all(line => line.size < 80)
+    (_, some(options)) = first.stdout.cut_text("again: ") else panic("no options")
+    expect run_command(options.words().list().join(" "), input: input) == first
   })
 }

@@ -4,9 +4,12 @@ import ./board
 import ./carousel { Move, Spot }
 import ./dash { Seating }
 import ./floor { Floor, Rider }
+import ./lineup { Lineup }
 import ./round { Round, View, first_stop, last_stop }
 import ./tell { Tell }
 
+const help: Str = embed "help.txt"
+const sharing_help: Str = embed "sharing.txt"
 const max_width = 79
 const hanging_indent = "    "
 
@@ -46,9 +49,17 @@ fn order(floor: Floor) -> List<Text> {
   fitted("Order for moves and ties: {floor.riders.map(rider => rider.title()).join(", ")}")
 }
 
+pub fn rules(lineup: Lineup) -> Text {
+  if lineup.is_alone() { help } else { help.replace(" (@)", "") + sharing_help }
+}
+
 pub fn round_title(number: Int, floor: Floor) -> Text {
   animals = floor.seats.size.with_noun("animal", "animals")
   "=== Round {number}: {floor.riders.size} riders, {animals} ==="
+}
+
+pub fn look_away(owner: Rider) -> Text {
+  "Everyone but {owner.title()}, look away. {owner.title()}, type show."
 }
 
 pub fn whisper(view: View) -> Text {
@@ -205,6 +216,12 @@ pub fn knew(view: View) -> Text {
 }
 
 pub fn victory(winner: Rider) -> Text { "{doing(winner, "win", "wins")}, as the last rider left!" }
+
+pub fn replay(lineup: Lineup, seed: u64) -> List<Text> {
+  names = lineup.people().map(person => person.title())
+  people = if lineup.is_alone() { "" } else { " --people {names.join(",")}" }
+  fitted("To ride this one again: --riders {lineup.riders.size} --seed {seed}{people}")
+}
 
 // Why a move that isn't legal can't be made from this spot.
 pub fn refusal(from: Spot, move: Move) -> Str {

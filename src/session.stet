@@ -1,33 +1,39 @@
-// Plays a game with the person at the terminal, a line at a time.
+// Plays a game with the people at the terminal, a line at a time.
 import io
 import random
 import ./carousel { Move }
+import ./floor { Rider }
 import ./game { Game }
 import ./lineup { Lineup }
 import ./narration
 import ./rival
 import ./round { Round, View }
 
-const help: Str = embed "help.txt"
+const hiding_lines = 100
 
-// The player typed "quit", or their input ended.
+// Someone typed "quit", or the input ended.
 pub type Quit {}
 
+// Where answers come from, and what to print when one is "help".
+type Prompter { input: io.Reader, help: Text }
+
 pub fn play(lineup: Lineup, seed: u64) {
-  // Unless the player quits, rounds are played until one rider remains.
+  // Unless someone quits, rounds are played until one rider remains.
   claim if succeeds { Game.finish.calls.size == lineup.riders.size - 1 }
 
-  var game = Game.new(lineup), rng = random.new(seed), input = io.stdin()
-  print_lines(["MUSICAL CAROUSEL SEATS", "", help.trim_end()])
+  var game = Game.new(lineup), rng = random.new(seed)
+  var prompter = Prompter { input: io.stdin(), help: narration.rules(lineup) }
+  print_lines(["MUSICAL CAROUSEL SEATS", "", prompter.help.trim_end()])
   for number in 1..lineup.riders.size {
     if number > 1 {
-      verb = if game.riders.has(:you) { "play" } else { "watch" }
-      _ = ask("Press Enter to {verb} round {number}, or type quit.", edit input)
+      verb = if game.riders.any(rider => rider.is_person()) { "play" } else { "watch" }
+      _ = ask("Press Enter to {verb} round {number}, or type quit.", edit prompter)
     }
 
     var round = game.deal(edit rng)
     print_lines(["", narration.round_title(number, round.floor)])
-    play_music(edit round, edit input)
+    give_hints(round, lineup.people(), edit prompter)
+    play_music(edit round, lineup.people(), edit prompter)
     print_lines(narration.scramble(round.floor, round.beat, game.finish(round)))
     reveal_hints(round)
     Console.print("")
@@ -36,24 +42,50 @@ pub fn play(lineup: Lineup, seed: u64) {
   Console.print(narration.victory(game.winner() else panic("one rider leaves each round")))
 }
 
-fn play_music(edit round: Round, edit input: io.Reader) {
+fn give_hints(round: Round, people: [Rider], edit prompter: Prompter) {
+  for person in people {
+    rank = round.floor.riders.find(person) else continue
+    if round.floor.is_shared() {
+      show_privately(round, rank, edit prompter)
+    } else {
+      Console.print(narration.whisper(round.view(rank)))
+    }
+  }
+}
+
+fn show_privately(round: Round, rank: Size, edit prompter: Prompter) {
+  wait_for_show(round.floor.riders[rank], edit prompter)
+  Console.print(narration.whisper(round.view(rank)))
+  _ = ask("Press Enter to hide this.", edit prompter) catch e {
+    hide()
+    fail e
+  }
+
+  hide()
+}
+
+fn wait_for_show(owner: Rider, edit prompter: Prompter) {
+  while not means(ask(narration.look_away(owner), edit prompter), "show") {}
+}
+
+fn hide() {
+  for _ in 0..hiding_lines { Console.print("") }
+}
+
+fn play_music(edit round: Round, people: [Rider], edit prompter: Prompter) {
   claim is_permutation(round.floor.riders, old round.floor.riders)
   claim if succeeds { round.to_move is none }
 
   // The music stops on the beat that was fixed beforehand.
   claim if succeeds { (old round).stops_on(round.beat) }
 
-  if round.floor.riders.find(:you) is some(rank) {
-    Console.print(narration.whisper(round.view(rank)))
-  }
-
   while round.to_move is some(rank) {
-    view = round.view(rank)
+    view = round.public_view(rank)
     if rank == 0 { print_lines(["", "--- Beat {view.beat} ---"]) }
-    move = if view.floor.riders[rank] is :you {
-      ask_move(view, edit input)
+    move = if view.floor.riders[rank].is_person() {
+      ask_move(round, rank, edit prompter)
     } else {
-      rival_move(view)
+      rival_move(round.view(rank), people)
     }
 
     round.play(move)
@@ -65,23 +97,31 @@ fn reveal_hints(round: Round) {
   for rank in 0..round.floor.riders.size { Console.print(narration.knew(round.view(rank))) }
 }
 
-fn rival_move(view: View) -> Move {
-  // A rival is said to change course exactly when it would have moved otherwise without your tells.
-  claim (narration.swayed.calls.size == 1) == rival.is_swayed_by(:you, view)
+fn rival_move(view: View, people: [Rider]) -> Move {
+  // A rival is said to change course for just those people without whose tells it would have moved
+  // otherwise.
+  claim narration.swayed.calls.size == people.count(person => rival.is_swayed_by(person, view))
+  claim every person in people {
+    (narration.swayed(view.floor.riders[view.rank], person) called)
+      == rival.is_swayed_by(person, view)
+  }
 
-  if rival.is_swayed_by(:you, view) {
-    Console.print(narration.swayed(view.floor.riders[view.rank], :you))
+  for person in people {
+    if rival.is_swayed_by(person, view) {
+      Console.print(narration.swayed(view.floor.riders[view.rank], person))
+    }
   }
 
   rival.choose(view)
 }
 
-fn ask_move(view: View, edit input: io.Reader) -> Move {
-  claim if succeeds { view.floor.destination(view.rank, result) is not none }
+fn ask_move(round: Round, rank: Size, edit prompter: Prompter) -> Move {
+  claim if succeeds { round.floor.destination(rank, result) is not none }
 
+  view = if round.floor.is_shared() { round.public_view(rank) } else { round.view(rank) }
   print_lines(narration.turn(view))
   loop {
-    answer = ask(narration.question(view), edit input)
+    answer = ask(narration.question(view), edit prompter)
     named = Move.all.first_where(move => means(answer, move.word)) else {
       Console.print("That isn't a move, and you can't stand still.")
       continue
@@ -93,14 +133,14 @@ fn ask_move(view: View, edit input: io.Reader) -> Move {
 }
 
 // Returns the next answer that isn't "help" or "quit", in lower case.
-fn ask(question: Str, edit input: io.Reader) -> Text {
+fn ask(question: Str, edit prompter: Prompter) -> Text {
   loop {
     Console.print(question)
-    line = input.read_line() else fail Quit {}
+    line = prompter.input.read_line() else fail Quit {}
     answer = line.utf8_lossy().trim().lower_ascii()
     if means(answer, "quit") { fail Quit {} }
     if not means(answer, "help") { return answer }
-    Console.print(help)
+    Console.print(prompter.help)
   }
 }
 
