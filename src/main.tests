@@ -27,6 +27,7 @@ fn worded(options: Str, input: Str, expected: Str) {
 
 const alone: Str = embed "golden/alone.txt"
 const six_people: Str = embed "golden/six_people.txt"
+const two_people: Str = embed "golden/two_people.txt"
 
 test "a game alone ends with the reveal, and has no peek" with scenarios {
   worded("--riders 2 --seed 1", "peek\nright\nleft\nleft\n", alone)
@@ -34,6 +35,11 @@ test "a game alone ends with the reveal, and has no peek" with scenarios {
 
 test "six people make six riders, and the end of the input hides a screen" with scenarios {
   worded("--seed 11 --people Mia,Tom,Zoe,Raj,Kim,Li", "show\n\nshow\n", six_people)
+}
+
+test "two people play a round, and one of them peeks" with scenarios {
+  input = "show\n\n\nshow\n\nright\nleft\nleft\npeek\nshow\n\nleft\nleft\ncross\n"
+  worded("--riders 2 --seed 7 --people Mia,Tom", input, two_people)
 }
 
 test "a whole game keeps the rules" with scenarios {
@@ -162,6 +168,16 @@ test "help works at both of a private screen's questions" with scenarios {
     opening = call_mia + rules + call_mia + mias_whisper
     closing = offer_to_hide + rules + offer_to_hide + hidden
     expect first_screens("help\nshow\nh\n\n") == opening + closing + call_tom
+  })
+}
+
+test "quitting in a peek still hides it" with scenarios {
+  with_tool(() => {
+    stops = "This beat is safe. Possible stops: 3 5 8 9 10\n"
+    for ending in ["", "quit\nleft\n"] {
+      screens = first_screens("s\n\ns\n\np\ns\n{ending}")
+      expect screens.ends_with(call_mia + mias_whisper + stops + offer_to_hide + hidden)
+    }
   })
 }
 

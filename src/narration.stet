@@ -115,7 +115,7 @@ pub proof fn the_stop_is_never_ruled_out(round: Round, rank: Size, stop: Int) {
   claim possible_stops(round.view(rank)).has(stop)
 }
 
-fn prospects(view: View) -> Text {
+pub fn prospects(view: View) -> Text {
   stops = possible_stops(view)
   if stops == [view.beat] { return "The music WILL stop on this beat." }
   now = if stops.has(view.beat) { "This beat is RISKY." } else { "This beat is safe." }
@@ -170,7 +170,8 @@ fn menu_row(move: Str, to: Str, by_beat: [Text], fate: Str) -> Text {
 }
 
 pub fn question(view: View) -> Text {
-  words = view.floor.legal_moves(view.rank).map(move => move.word)
+  var words = view.floor.legal_moves(view.rank).map(move => move.word)
+  if view.floor.is_shared() { words.push("peek") }
   mover = view.floor.riders[view.rank]
   whose = if mover is :you { "Your" } else { "{mover.title()}, your" }
   "{whose} move? ({words.join(", ")}, help, quit)"

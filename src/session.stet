@@ -53,9 +53,11 @@ fn give_hints(round: Round, people: [Rider], edit prompter: Prompter) {
   }
 }
 
-fn show_privately(round: Round, rank: Size, edit prompter: Prompter) {
+fn show_privately(round: Round, rank: Size, edit prompter: Prompter, is_peek: Bool = false) {
   wait_for_show(round.floor.riders[rank], edit prompter)
-  Console.print(narration.whisper(round.view(rank)))
+  view = round.view(rank)
+  Console.print(narration.whisper(view))
+  if is_peek { Console.print(narration.prospects(view)) }
   _ = ask("Press Enter to hide this.", edit prompter) catch e {
     hide()
     fail e
@@ -122,6 +124,12 @@ fn ask_move(round: Round, rank: Size, edit prompter: Prompter) -> Move {
   print_lines(narration.turn(view))
   loop {
     answer = ask(narration.question(view), edit prompter)
+    if round.floor.is_shared() and means(answer, "peek") {
+      show_privately(round, rank, edit prompter, is_peek: true)
+      print_lines(narration.turn(view))
+      continue
+    }
+
     named = Move.all.first_where(move => means(answer, move.word)) else {
       Console.print("That isn't a move, and you can't stand still.")
       continue
