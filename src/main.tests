@@ -28,6 +28,8 @@ fn worded(options: Str, input: Str, expected: Str) {
 const alone: Str = embed "golden/alone.txt"
 const six_people: Str = embed "golden/six_people.txt"
 const two_people: Str = embed "golden/two_people.txt"
+const last_person: Str = embed "golden/last_person.txt"
+const taken_initials: Str = embed "golden/taken_initials.txt"
 
 test "a game alone ends with the reveal, and has no peek" with scenarios {
   worded("--riders 2 --seed 1", "peek\nright\nleft\nleft\n", alone)
@@ -40,6 +42,16 @@ test "six people make six riders, and the end of the input hides a screen" with 
 test "two people play a round, and one of them peeks" with scenarios {
   input = "show\n\n\nshow\n\nright\nleft\nleft\npeek\nshow\n\nleft\nleft\ncross\n"
   worded("--riders 2 --seed 7 --people Mia,Tom", input, two_people)
+}
+
+test "a rival notices each person, and the last person's hints are printed openly" with scenarios {
+  input = "show\n\nshow\n\nleft\nright\nright\nright\nleft\nleft\n\nright\nright\nleft\n"
+  worded("--riders 3 --seed 70 --people mia,Tom", input, last_person)
+}
+
+test "people take the computer riders' initials, and one quits for everyone" with scenarios {
+  input = "show\n\nshow\n\nleft\nright\ncross\nquit\n"
+  worded("--riders 6 --seed 3 --people Ann,Bob", input, taken_initials)
 }
 
 test "a whole game keeps the rules" with scenarios {
