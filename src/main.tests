@@ -6,12 +6,13 @@ import ./referee { referee }
 fn with_tool(scene: fn()) { scenarios.run(main, autostart: false, scene) }
 
 // Plays a whole game, by typing these lines over and over.
-fn refereed(riders: Int, seed: u64, lines: [Text]) {
+fn refereed(riders: Int, seed: u64, lines: [Text], people: [Text] = ["You"]) {
   typed = List.filled(300, copy lines).flat_map(each => each)
-  game = run_command("--riders {riders} --seed {seed}", input: typed.join("\n"))
+  names = if people.size > 1 { " --people {people.join(",")}" } else { "" }
+  game = run_command("--riders {riders} --seed {seed}{names}", input: typed.join("\n"))
   expect (game.exit_code, game.stderr) == (0, "")
   expect game.stdout.lines().all(line => line.size < 80)
-  referee(game.stdout, typed, riders)
+  referee(game.stdout, typed, riders, people)
 }
 
 const hidden = "\n".repeat(100)
@@ -65,6 +66,29 @@ test "any game keeps the rules" (riders: RiderCount, seed: u64, moves: [Move; 7]
   // Wherever the player is, one of the last two is legal, so the game can't stall.
   lines = moves.map(move => "{move.word}") + ["in", "right"]
   with_tool(() => refereed(riders, seed, lines))
+}
+
+// These have the longest and shortest names, a computer rider's name, and computer riders'
+// initials.
+const friends: List<Text> = ["Winifred", "Ada", "McKenzie", "Caroline", "Benjamin", "Q"]
+
+test "a whole game of several people keeps the rules" with scenarios {
+  set_time_limit(120s)
+  (riders, people) = each((2, 2), (3, 2), (4, 3), (5, 4), (6, 2), (6, 5), (6, 6))
+  seed = each(1..=2)
+  lines: List<Text> = ["block", "in", "right", "peek", "cross", "show", "r", "b", "out", "left"]
+  with_tool(() => refereed(riders, u64(seed), lines, friends[..people]))
+}
+
+test "any game of several people keeps the rules" (
+  counts: [RiderCount; 2],
+  seed: u64,
+  moves: [Move; 7],
+) with scenarios {
+  set_time_limit(120s)
+  lines = moves.map(move => "{move.word}") + ["in", "right", "p", "s", "left"]
+  people = friends[..min(counts[0], counts[1])]
+  with_tool(() => refereed(max(counts[0], counts[1]), seed, lines, people))
 }
 
 test "a long list of unworried riders still fits the screen" with scenarios {

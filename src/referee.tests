@@ -3,14 +3,17 @@
 import ./carousel { Place, Ring, Spot }
 import ./walks { walked }
 
-const cast: List<Text> = ["You", "Ada", "Bram", "Cleo", "Dev", "Esme"]
-const marks = "@ABCDE"
+const computers: List<Text> = ["Ada", "Bram", "Cleo", "Dev", "Esme", "Finn"]
+const hidden = "[100 empty lines]"
 const punctuation = ascii_set(",.!\"")
 
 // The lines that haven't been checked yet, without the blank ones.
 type Transcript { printed: List<Text>, typed: List<Text> }
 
-fn Transcript.is_at(self, start: Str) -> Bool { @printed[0].starts_with(start) }
+fn Transcript.is_at(self, start: Str) -> Bool {
+  @printed.first() is some(line) and line.starts_with(start)
+}
+
 fn Transcript.line(edit self) -> Text { @printed.remove(0) }
 
 // A line that may be continued, after an indent of four spaces.
@@ -22,45 +25,54 @@ fn Transcript.long_line(edit self) -> Text {
 
 // What's known of a round. Its start is random, so a place is unknown until it's first printed.
 type Account {
+  riders: List<Text>,
+  people: List<Text>,  // Those who still ride, as listed.
   order: List<Text> = [],
   spots: Map<Text, Spot> = Map(),
   animals: Map<Text, Spot> = Map(),
-  hints: List<Int> = [],
+  hints: Map<Text, List<Int>> = Map(),
   beat: Int = 1,
   tells: List<(Text, Int)> = [],  // Who has looked unworried about which beat.
 }
 
-// Each typed line has to be a move or its first letter, and there have to be enough to finish.
-pub fn referee(printed: Str, typed: [Text], riders: Int) {
-  lines = printed.lines().filter(line => not line.is_blank()).map(line => "{line}")
+// Each typed line has to be a move, "show", "peek" or the first letter of one, and there have to be
+// enough to finish. Someone who plays alone is the one person "You".
+pub fn referee(printed: Str, typed: [Text], riders: Int, people: [Text]) {
+  marked = printed.replace("\n".repeat(101), "\n{hidden}\n")
+  lines = marked.lines().filter(line => not line.is_blank()).map(line => "{line}")
   start = lines.find_where(line => line.starts_with("=== Round")) else panic("no round")
   var game = Transcript { printed: copy lines[start..], typed: copy typed }
-  var remaining = copy cast[..riders]
+  spare = computers.filter(name => people.all(person => person[0] != name[0]))
+  var remaining = people + spare[..riders - people.size]
   for number in 1..riders {
+    riding = people.filter(name => remaining.has(name))
     if number > 1 {
-      verb = if remaining.has("You") { "play" } else { "watch" }
+      verb = if riding.is_empty() { "watch" } else { "play" }
       expect game.line() == "Press Enter to {verb} round {number}, or type quit."
       _ = game.typed.remove(0)
     }
 
     animals = (remaining.size - 1).with_noun("animal", "animals")
     expect game.line() == "=== Round {number}: {remaining.size} riders, {animals} ==="
-    account = check_music(edit game, remaining)
+    account = check_music(edit game, remaining, riding)
     loser = check_dash(edit game, account)
     check_reveal(edit game, account)
     remaining.retain(name => name != loser)
   }
 
   expect game.line() == "{doing(remaining[0], "win", "s")}, as the last rider left!"
-  expect game.is_at("To ride this one again") and game.printed.size == 1
+  replay = game.long_line()
+  expect replay.starts_with("To ride this one again: --riders {riders} --seed ")
+  (_, names) = replay.cut_text(" --people ")
+  expect (names else "You") == people.join(",") and game.printed.is_empty()
 }
 
-fn check_music(edit game: Transcript, riders: [Text]) -> Account {
-  var account = Account {}
-  if riders.has("You") {
-    expect game.is_at("The organist whispers")
-    account.hints = words_of(game.line()).filter_map(word => word.to_int())
-    expect Set.of(account.hints).size == 3 and account.hints.all(beat => 3 <= beat <= 10)
+fn check_music(edit game: Transcript, riders: [Text], people: [Text]) -> Account {
+  var account = Account { riders, people }
+  for name in people {
+    if people.size > 1 { check_opening(edit game, name) }
+    account.hints[name] = whispered(edit game)
+    if people.size > 1 { check_hiding(edit game) }
   }
 
   loop {
@@ -74,25 +86,48 @@ fn check_music(edit game: Transcript, riders: [Text]) -> Account {
   }
 
   expect game.line() == "*** The music stops on beat {account.beat}! ***"
-  expect account.possible_stops().has(account.beat)
+  expect 3 <= account.beat <= 10 and account.hints.values().all(hand => not hand.has(account.beat))
   check_board(edit game, edit account)
   account
+}
+
+fn check_opening(edit game: Transcript, owner: Str) {
+  loop {
+    expect game.line() == "Everyone but {owner}, look away. {owner}, type show."
+    if game.typed.remove(0) is "show" | "s" { return }
+  }
+}
+
+fn whispered(edit game: Transcript) -> List<Int> {
+  expect game.is_at("The organist whispers")
+  hints = words_of(game.line()).filter_map(word => word.to_int())
+  expect Set.of(hints).size == 3 and hints.all(beat => 3 <= beat <= 10)
+  hints
+}
+
+fn check_hiding(edit game: Transcript) {
+  expect game.line() == "Press Enter to hide this."
+  _ = game.typed.remove(0)
+  expect game.line() == hidden
 }
 
 // Returns who moved.
 fn check_turn(edit game: Transcript, edit account: Account) -> Text {
   asked = if game.is_at(" ") { some(check_questions(edit game, edit account)) } else { none }
-  swayed = if game.printed[0].contains(" notices ") { some(words_of(game.line())[0]) } else { none }
+  var notices = List<Text>()
+  while game.printed[0].contains(" notices ") { notices.push(game.line()) }
   words = words_of(game.line())
   name = words[0]
   word = if words[1].starts_with("step") { words[2] } else { "{words[1].first_bytes(5)}" }
   at = words.find_where(each => each.to_int() is not none) else panic("no place")
   to = spot_at(words[at - 1], words[at].to_int() else panic("no place"))
 
-  expect asked == if name == "You" { some(word) } else { none }
-  if swayed is some(rival) {
-    expect rival == name and account.tells.any(seen => seen.0 == "You")
-  }
+  expect asked == if account.people.has(name) { some((name, word)) } else { none }
+  expect asked is none or notices.is_empty()
+  calm = account.people.filter(person => account.tells.any(seen => seen.0 == person))
+  looks = calm.map(person => doing(person, "look", "s").replace("You ", "you "))
+  possible = looks.map(each => "{name} notices how calm {each}, and changes course.")
+  expect notices == possible.filter(line => notices.has(line))
 
   if account.spots.has(name) { expect account.moves(name).get(word) == to }
   account.spots[name] = to
@@ -105,37 +140,59 @@ fn check_turn(edit game: Transcript, edit account: Account) -> Text {
   name
 }
 
-// Returns the first legal move that was typed.
-fn check_questions(edit game: Transcript, edit account: Account) -> Text {
-  check_board(edit game, edit account)
-  expect game.line() == account.prospects()
-  if account.recalled_tells() is some(recalled) {
-    expect game.long_line().replace(" and ", ", ") == "Looking unworried: {recalled}"
-  }
+// Returns who was asked, and the first legal move that they typed.
+fn check_questions(edit game: Transcript, edit account: Account) -> (Text, Text) {
+  question = game.printed.first_where(line => line.contains(" move? (")) else panic("no question")
+  name = if question.starts_with("Your move?") { "You" } else { words_of(question)[0] }
+  check_prospects(edit game, edit account, name)
 
-  check_menu(edit game, account)
-
-  moves = account.moves("You")
+  moves = account.moves(name)
+  whose = if name == "You" { "Your" } else { "{name}, your" }
+  peek = if account.people.size > 1 { ", peek" } else { "" }
   loop {
-    expect game.line() == "Your move? ({moves.keys().join(", ")}, help, quit)"
+    expect game.line() == "{whose} move? ({moves.keys().join(", ")}{peek}, help, quit)"
     answer = game.typed.remove(0)
-    if moves.keys().first_where(word => word.starts_with(answer)) is some(word) { return word }
-    expect game.line().contains("gap")
+    if moves.keys().first_where(word => word.starts_with(answer)) is some(word) {
+      return (name, word)
+    }
+
+    if answer is "peek" | "p" and account.people.size > 1 {
+      check_opening(edit game, name)
+      expect whispered(edit game) == account.hints[name]
+      expect game.line() == account.prospects(name)
+      check_hiding(edit game)
+      check_prospects(edit game, edit account, name)
+    } else if answer is "peek" | "p" | "show" | "s" {
+      expect game.line() == "That isn't a move, and you can't stand still."
+    } else {
+      expect game.line().contains("gap")
+    }
   }
 }
 
-fn check_menu(edit game: Transcript, account: Account) {
+// Checks all that a person is shown before they're asked for a move.
+fn check_prospects(edit game: Transcript, edit account: Account, name: Str) {
+  check_board(edit game, edit account)
+  if account.people.size == 1 { expect game.line() == account.prospects(name) }
+  if account.recalled_tells(name) is some(recalled) {
+    expect game.long_line().replace(" and ", ", ") == "Looking unworried: {recalled}"
+  }
+
+  check_menu(edit game, account, name)
+}
+
+fn check_menu(edit game: Transcript, account: Account, name: Str) {
   expect game.line().trim() == "fewest steps to a seat"
   expect game.line().starts_with("  move   to        beat {account.beat} ")
-  for word, to in account.moves("You") {
+  for word, to in account.moves(name) {
     var after = copy account
-    after.spots["You"] = to
-    won = after.settled().first_where(dash => dash.name == "You")
+    after.spots[name] = to
+    won = after.settled().first_where(dash => dash.name == name)
     row = game.line()
     cells = words_of(row)
     expect cells[0] == word
     for ahead in 0..=min(2, 10 - account.beat) {
-      expect cells[3 + ahead] == "{after.fewest_steps(ahead)}"
+      expect cells[3 + ahead] == "{after.fewest_steps(name, ahead)}"
     }
 
     expect spot_at(cells[1], cells[2].to_int() else panic("no place")) == to
@@ -161,14 +218,16 @@ fn check_board(edit game: Transcript, edit account: Account) {
     }
 
     for (cell, part) in [(cells[3], "outer"), (cells[4], "gap"), (cells[5], "inner")] {
-      for index in cell.bytes.filter_map(mark => marks.find(mark)) {
-        expect not spots.has(cast[index])
-        spots[cast[index]] = spot_at(part, place)
+      for mark in cell.bytes.filter(byte => byte == '@' or byte.is_letter()) {
+        name = account.riders.first_where(each => mark == if each == "You" { '@' } else { each[0] })
+          else panic("nobody has that mark")
+        expect not spots.has(name)
+        spots[name] = spot_at(part, place)
       }
     }
   }
 
-  (_, some(order)) = game.line().cut_text("Order for moves and ties: ") else panic("no order")
+  (_, some(order)) = game.long_line().cut_text("Order for moves and ties: ") else panic("no order")
   account.see_order(words_of(order))
   expect spots.keys().sorted() == account.order.sorted() and animals.size == spots.size - 1
   for name, spot in account.spots { expect spots.get(name) == spot }
@@ -211,7 +270,7 @@ fn check_reveal(edit game: Transcript, account: Account) {
     [a, b, c] = words_of(line).filter_map(word => word.to_int()) else panic("not three hints")
     expect line == "  {name} knew that beats {a}, {b} and {c} were safe."
     expect 3 <= a < b < c <= 10 and not [a, b, c].has(account.beat)
-    if name == "You" { expect account.hints == [a, b, c] }
+    if account.people.has(name) { expect account.hints[name] == [a, b, c] }
   }
 }
 
@@ -226,20 +285,21 @@ fn Account.turn_rings(edit self) {
   @animals = Map.of_pairs(@animals.map((name, spot) => (name, carried(spot))))
 }
 
-fn Account.possible_stops(self) -> List<Int> {
-  [3, 4, 5, 6, 7, 8, 9, 10].filter(beat => beat >= @beat and not @hints.has(beat))
+fn Account.possible_stops(self, name: Str) -> List<Int> {
+  [3, 4, 5, 6, 7, 8, 9, 10].filter(beat => beat >= @beat and not @hints[name].has(beat))
 }
 
-fn Account.prospects(self) -> Text {
-  stops = @possible_stops()
+fn Account.prospects(self, name: Str) -> Text {
+  stops = @possible_stops(name)
   if stops == [@beat] { return "The music WILL stop on this beat." }
   verdict = if stops.has(@beat) { "RISKY" } else { "safe" }
   "This beat is {verdict}. Possible stops: {stops.map(beat => "{beat}").join(" ")}"
 }
 
-fn Account.recalled_tells(self) -> Text? {
+fn Account.recalled_tells(self, name: Str) -> Text? {
   var notes = List<Text>()
-  for beat in @possible_stops() {
+  for beat in @beat..=10 {
+    if name == "You" and not @possible_stops(name).has(beat) { continue }
     names = @tells.filter(seen => seen.0 != "You" and seen.1 == beat).map(seen => "{seen.0}")
     if not names.is_empty() { notes.push("{names.join(", ")} about {beat}") }
   }
@@ -272,28 +332,28 @@ fn Account.moves(self, name: Str) -> Map<Text, Spot> {
   moves
 }
 
-// Your shortest dash this many beats after the move that you've just made, if rivals keep out of
-// your way as far as their turns let them.
-fn Account.fewest_steps(self, ahead: Int) -> Int {
+// A rider's shortest dash this many beats after the move that they've just made, if the others keep
+// out of the way as far as their turns let them.
+fn Account.fewest_steps(self, mover: Str, ahead: Int) -> Int {
   var later = copy self
-  for name in @order[@your_rank() + 1..] { later.step_aside(name) }
+  for name in @order[@rank_of(mover) + 1..] { later.step_aside(name) }
   if ahead == 0 {
-    lengths = walked(later.spots["You"], later.blocked())
+    lengths = walked(later.spots[mover], later.blocked())
     return later.animals.map((_, spot) => lengths[spot]).min() else panic("no animal")
   }
 
   later.turn_rings()
-  for name in copy later.order[..later.your_rank()] { later.step_aside(name) }
+  for name in copy later.order[..later.rank_of(mover)] { later.step_aside(name) }
   var options = List<Int>()
-  for _, to in later.moves("You") {
-    later.spots["You"] = to
-    options.push(later.fewest_steps(ahead - 1))
+  for _, to in later.moves(mover) {
+    later.spots[mover] = to
+    options.push(later.fewest_steps(mover, ahead - 1))
   }
 
   options.min() else panic("no move")
 }
 
-fn Account.your_rank(self) -> Size { @order.find("You") else panic("you're out") }
+fn Account.rank_of(self, name: Str) -> Size { @order.find(name) else panic("that rider is out") }
 
 // A rider's first move is "left" or "in", so it never blocks.
 fn Account.step_aside(edit self, name: Str) { @spots[name] = @moves(name).values()[0] }
