@@ -227,3 +227,33 @@ test "a replay line with long names is continued, and still replays the game" wi
     expect run_command(options.words().list().join(" "), input: input) == first
   })
 }
+
+// A game's moves, stops and hints, in the words that are used for a person called Yo.
+fn story(output: Str) -> List<Text> {
+  renamed = output.replace("You step ", "Yo steps ").replace("You ", "Yo ")
+  phrases = [
+    " steps left", " steps right", " steps in", " steps out", "crosses", "blocks", "***", " knew ",
+  ]
+  renamed.lines().filter(line => phrases.any(phrase => line.contains(phrase))).map(line => "{line}")
+}
+
+test "people take the places of You, Ada and so on" (riders: RiderCount, seed: u64) with scenarios {
+  set_time_limit(120s)
+  with_tool(() => {
+    options = "--riders {riders} --seed {seed}"
+    expected = story(run_command(options, input: "right\n".repeat(60)).stdout)
+    for count in 2..=riders {
+      // The people repeat those moves. Each "show" that no screen needs is just a wrong answer.
+      people = ["Yo", "Ada", "Bram", "Cleo", "Dev", "Esme"][..count]
+      shows = "show\n".repeat(2 * count + 1)
+      moves = expected.filter_map(line => {
+        [name, verb, direction, ..] = line.words().list() else return none
+        if not people.has(name) or verb == "knew" { return none }
+        some("{shows}{if verb == "steps" { direction } else { verb.first_bytes(1) }}\n")
+      })
+
+      game = run_command("{options} --people {people.join(",")}", input: moves.join("") + shows)
+      expect story(game.stdout) == expected
+    }
+  })
+}

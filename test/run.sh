@@ -15,6 +15,21 @@ done > answers
 test "$(grep -c 'left without a seat' game)" = 5
 grep -q 'as the last rider left!' game
 
+# The same with six people, who have the longest names. Each round's first mover peeks.
+people=aaaaaaaa,bbbbbbbb,cccccccc,dddddddd,eeeeeeee,ffffffff
+timeout 60 "$PROGRAM" --seed 18446744073709551615 --people $people < answers | tee game | while read -r line; do
+  case $line in
+    "=== Round"*) move=peek ;;
+    *"type show.") echo show ;;
+    *"your move?"*) echo $move; move=right ;;
+    "Press Enter"*) echo ;;
+  esac
+done > answers
+test "$(grep -c ' knew that ' game)" = 20
+test "$(grep -c 'Press Enter to hide this' game)" = 25
+test "$(grep -c '.\{80\}' game)" = 0
+grep -q 'as the last rider left!' game
+
 # Bytes that aren't text, and a very long line, are just wrong answers.
 { printf '\377\376\n'; head -c 10000000 /dev/zero; printf '\nquit\r\n'; } | "$PROGRAM" > nonsense
 test "$(grep -c "That isn't a move" nonsense)" = 2
