@@ -110,7 +110,13 @@ pub fn Floor.next_beat(self) -> Floor {
 fn rotated<T: Copy>(items: [T]) -> List<T> { items[1..] + [items[0]] }
 
 // Whether several people ride, and so have to keep their hints from each other.
-pub fn Floor.is_shared(self) -> Bool { @riders.count(rider => rider.is_person()) >= 2 }
+pub fn Floor.is_shared(self) -> Bool {
+  claim result == any later in 0..@riders.size {
+    any earlier in 0..later { @riders[earlier].is_person() and @riders[later].is_person() }
+  }
+
+  @riders.count(rider => rider.is_person()) >= 2
+}
 
 pub fn Floor.blocked_gaps(self) -> List<Place> {
   claim every place: Place {

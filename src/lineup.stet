@@ -27,6 +27,8 @@ pub fn Lineup.alone(count: RiderCount? = none) -> Lineup {
 pub fn Lineup.named(names: Str, count: RiderCount? = none) -> Lineup {
   var people = List<Rider>()
   for name in names.split(',') {
+    invariant people.all_distinct(rider => rider) and every rider in people { rider is :person(_) }
+
     person = person_called(name)
     if has_mark_of(people, person) { fail Refusal.same_initial }
     people.push(person)
@@ -37,6 +39,7 @@ pub fn Lineup.named(names: Str, count: RiderCount? = none) -> Lineup {
 
   // Each person rules out at most one computer rider, so enough are left.
   spare = computer_riders.filter(rider => not has_mark_of(people, rider))
+  prove spare.all_distinct(rider => rider) and every rider in spare { rider is not :person(_) }
   total = count else max(usual_count, people.size)
   Lineup { riders: people + spare[..total - people.size] }
 }

@@ -1,5 +1,6 @@
 import cli
 import io
+import ./floor { Floor, Rider }
 import ./game { Game }
 import ./lineup { Lineup, RiderCount }
 import ./narration
@@ -14,14 +15,58 @@ claim before Round.play(state, move) {
   }
 }
 
-// The whisper and each turn's prospects come from the player's own view.
-claim before narration.whisper(view) { is_players_own(view) }
-claim before narration.turn(view) { is_players_own(view) }
+// While several people ride and the music plays, a person's hints are only read for their own open
+// screen. So nothing else that's printed can depend on them.
+claim before Round.view(state, rank) {
+  if state.to_move is not none
+      and state.floor.riders.get(rank) is some(rider)
+      and rider.is_person() {
+    may_show_hints(state.floor, rider)
+  }
+}
 
-spec fn is_players_own(view: View) -> Bool {
+// Whispers and possible stops come from a person's own view. A turn that others watch has no hints.
+claim before narration.whisper(view) { is_persons_own(view) }
+claim before narration.prospects(view) { is_persons_own(view) }
+
+claim before narration.turn(view) {
+  if view.floor.is_shared() { is_public(view) } else { is_persons_own(view) }
+}
+
+// A private screen is hidden before the next screen, turn or move.
+claim before session.wait_for_show(_, _) { is_all_hidden() }
+claim before narration.turn(_) { is_all_hidden() }
+claim before Round.play(_, _) { is_all_hidden() }
+
+// The reveal gives a rider's own view of the round that has just ended.
+claim before narration.knew(view) {
+  last Round.view(state, _) returned seen
+    and identical(seen, view)
+    and state.to_move is none
+    and last Game.finish(_, ended) returned _
+    and identical(ended, state)
+}
+
+spec fn is_all_hidden() -> Bool {
+  after session.wait_for_show(_, _) returned _ { session.hide called }
+}
+
+// Either nobody else is looking, or the latest screen is this person's and hasn't been hidden.
+spec fn may_show_hints(floor: Floor, person: Rider) -> Bool {
+  not floor.is_shared()
+    or (last session.wait_for_show(owner, _) returned _ and owner == person and not is_all_hidden())
+}
+
+spec fn is_persons_own(view: View) -> Bool {
   last Round.view(state, rank) returned seen
     and identical(seen, view)
-    and state.floor.riders.get(rank) == :you
+    and state.floor.riders.get(rank) is some(rider)
+    and rider.is_person()
+    and may_show_hints(state.floor, rider)
+}
+
+spec fn is_public(view: View) -> Bool {
+  last Round.public_view(_, _) returned seen and identical(seen, view)
 }
 
 // A round is dealt once, so its stop can't be drawn again.

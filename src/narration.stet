@@ -89,6 +89,7 @@ pub fn swayed(rider: Rider, person: Rider) -> Text {
 pub fn turn(view: View) -> List<Text> {
   claim before board.draw(shown) { shown == view.floor }
   claim before order(shown) { shown == view.floor }
+  claim before prospects(shown) { identical(shown, view) and not view.floor.is_shared() }
 
   var lines: List<Text> = [""]
   lines += board.draw(view.floor)

@@ -45,12 +45,18 @@ pub fn Round.new(take floor: Floor, edit rng: random.Rng) -> Round {
   claim result.tells.is_empty()
 
   stop = rng.between(first_stop, last_stop)
-  possible = List.filled_by(last_stop - first_stop + 1, index => first_stop + index)
-  safe = possible.filter(beat => beat != stop)
   var hints = Map<Rider, List<Int>>()
-  for rider in floor.riders { hints[rider] = rng.sample(safe, hints_each).sorted() }
+  for rider in floor.riders { hints[rider] = deal_hand(stop, edit rng) }
 
   Round { floor, beat: 1, to_move: 0, tells: [], stop, hints }
+}
+
+fn deal_hand(stop: Int, edit rng: random.Rng) -> List<Int> {
+  claim is_full_hand(result) and not result.has(stop)
+
+  possible = List.filled_by(last_stop - first_stop + 1, index => first_stop + index)
+  safe = possible.filter(beat => beat != stop)
+  rng.sample(safe, hints_each).sorted()
 }
 
 // All that one rider knows.

@@ -21,6 +21,9 @@ pub fn play(lineup: Lineup, seed: u64) {
   // Unless someone quits, rounds are played until one rider remains.
   claim if succeeds { Game.finish.calls.size == lineup.riders.size - 1 }
 
+  // Rivals may be said to notice any of the people.
+  claim before rival_move(_, people) { people == lineup.people() }
+
   var game = Game.new(lineup), rng = random.new(seed)
   var prompter = Prompter { input: io.stdin(), help: narration.rules(lineup) }
   print_lines(["MUSICAL CAROUSEL SEATS", "", prompter.help.trim_end()])
@@ -54,6 +57,10 @@ fn give_hints(round: Round, people: [Rider], edit prompter: Prompter) {
 }
 
 fn show_privately(round: Round, rank: Size, edit prompter: Prompter, is_peek: Bool = false) {
+  // Hints are hidden again even if someone quits, or the input ends or can't be read.
+  claim after wait_for_show(_, _) returned _ { hide called }
+  claim after narration.whisper(_) returned _ { hide called }
+
   wait_for_show(round.floor.riders[rank], edit prompter)
   view = round.view(rank)
   Console.print(narration.whisper(view))
@@ -67,10 +74,17 @@ fn show_privately(round: Round, rank: Size, edit prompter: Prompter, is_peek: Bo
 }
 
 fn wait_for_show(owner: Rider, edit prompter: Prompter) {
+  claim if succeeds {
+    last ask(_, _) returned answer and (answer == "show" or answer == "s")
+  }
+
   while not means(ask(narration.look_away(owner), edit prompter), "show") {}
 }
 
 fn hide() {
+  claim Console.print.calls.size == 100
+  claim before Console.print(line) { line.is_empty() }
+
   for _ in 0..hiding_lines { Console.print("") }
 }
 
@@ -96,6 +110,10 @@ fn play_music(edit round: Round, people: [Rider], edit prompter: Prompter) {
 }
 
 fn reveal_hints(round: Round) {
+  // Every rider gets one line, in the order for ties.
+  claim narration.knew.calls.size == round.floor.riders.size
+  claim before narration.knew(view) { view.rank == narration.knew.calls.size }
+
   for rank in 0..round.floor.riders.size { Console.print(narration.knew(round.view(rank))) }
 }
 
@@ -123,6 +141,8 @@ fn ask_move(round: Round, rank: Size, edit prompter: Prompter) -> Move {
   view = if round.floor.is_shared() { round.public_view(rank) } else { round.view(rank) }
   print_lines(narration.turn(view))
   loop {
+    invariant after wait_for_show(_, _) returned _ { hide called }
+
     answer = ask(narration.question(view), edit prompter)
     if round.floor.is_shared() and means(answer, "peek") {
       show_privately(round, rank, edit prompter, is_peek: true)
