@@ -83,7 +83,7 @@ claim before narration.scramble(floor, beat, seating) {
 
 // Musical chairs on a carousel, against friends and computer riders.
 data Options {
-  riders: RiderCount?,  // how many ride in all: five by default, or six for six people
+  riders: RiderCount?,  // riders in all: 5 by default, or 6 for six people
   seed: u64?,           // replay the game with this number
   people: Text?,        // two to six people who share this terminal, as in Mia,Tom
 }
