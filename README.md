@@ -1,13 +1,15 @@
 # Musical Carousel Seats
 
-Musical chairs on a carousel, against computer riders. Two rings carry too few animals past you at
-different speeds. On each beat you step, cross or block a gap, and when the music stops, everyone
-dashes for a seat. You're privately told three beats on which it won't stop, so spend those getting
-into place. But if you look too calm, your rivals will guess what you know.
+Musical chairs on a carousel, against friends and computer riders. Two rings carry too few animals
+past you at different speeds. On each beat you step, cross or block a gap, and when the music stops,
+everyone dashes for a seat. You're privately told three beats on which it won't stop, so spend those
+getting into place. But if you look too calm, your rivals will guess what you know. After the dash,
+everyone's hints are revealed, so you learn who was bluffing.
 
     stet build
     tmp/main                       # five riders, and a new game each time
     tmp/main --riders 5 --seed 7   # 2 to 6 riders. The same seed and moves replay a game
+    tmp/main --people Mia,Tom      # 2 to 6 people at one terminal
 
 The game begins with [its rules](src/help.txt). Type `left`, `right`, `cross`, `block`, `in`, `out`,
 `help` or `quit`, or just the first letter. With seed 7, `left` and then `right` bring you (@) here:
@@ -34,6 +36,22 @@ Your move? (left, right, help, quit)
 The `next` rows show where the animals will be a beat later. For each beat, the menu shows the
 shortest dash that you could have if nobody made a new block. "As things stand" leaves out the moves
 still to come on this beat, which here is Dev's.
+
+## Playing with friends
+Give `--people` names of 1 to 8 letters. Their initials mark them on the board, so those have to
+differ. `--riders` counts everyone, and computer riders fill the other places. Each round begins with
+a private screen for each person:
+
+```
+Everyone but Mia, look away. Mia, type show.
+The organist whispers to you: "It won't stop on beats 4, 6 and 7."
+Press Enter to hide this.
+```
+
+Hiding prints 100 empty lines, so **people are trusted not to scroll back.** Everyone watches the
+turns, which leave out the possible stops. On yours, type `peek` to see your hints and possible stops
+in private, which costs no move. Once only one person rides, theirs are printed openly. `quit` ends
+the game for everyone.
 
 ## What's proved
 The proofs are about calls that return, and stop short of the text that's read and printed.
@@ -66,15 +84,26 @@ The proofs are about calls that return, and stop short of the text that's read a
   from what everyone can see.
 - Every move of a computer rider is the one that it chooses from its own view. It's given nothing
   else, not even a random generator.
-- Your whisper and your turns are written from your own view, and the real stop is always among
-  that view's possible stops. Putting them into words is only tested.
-- You're told that a rival changes course exactly when your tells changed its move. That line isn't
-  part of your view: it depends on the rival's hints, and so gives away a little about them.
+- Your whisper and your possible stops are written from your own view, and so are your turns if no
+  other person rides. The real stop is always among those stops. Putting them into words is only
+  tested.
+- While two or more people ride and the music plays, your hints are only read while your own private
+  screen is open. Nobody else's whisper or possible stops are written then. Those rounds' turns are
+  written from what everyone can see, with no hints.
+- A private screen opens only on the answer `show` or `s`. It's hidden by 100 empty lines before the
+  next screen, turn or move, even if someone quits, or the input ends or can't be read. That its
+  question names the right person is only tested.
+- The reveal waits for the music to stop. It has a line for each rider of that round, in the order
+  for ties, which is written from the hints that they were dealt.
+- A rival is said to notice you exactly when your tells changed its move. That line isn't part of
+  your view: it depends on the rival's hints, and so gives away a little about them.
 
 ## What's only tested
 - Everything that's read and printed. [A referee](src/referee.tests) replays whole games from their
-  text, and checks each move, board, order and dash, the whisper against the possible stops, and
-  every row of the menu.
+  text, for one to six people. It checks each move, board, order, dash and private screen, the whisper
+  against the possible stops and the reveal, and every row of the menu.
+- Which lists of people are refused, which computer riders fill up, that every rider's mark is
+  different, and that names don't change a seed's deals, stops or computer moves.
 - That the draws are fair: any beat from 3 to 10 may be the stop, a hand of hints doesn't point to
   it, two riders share a hand only by chance, and no starting place in the order is much better
   than another.
