@@ -18,8 +18,9 @@ pub type Quit {}
 type Prompter { input: io.Reader, help: Text }
 
 pub fn play(lineup: Lineup, seed: u64) {
-  // Unless someone quits, rounds are played until one rider remains.
+  // Unless someone quits, rounds are played until one rider remains, and each has its reveal.
   claim if succeeds { Game.finish.calls.size == lineup.riders.size - 1 }
+  claim if succeeds { reveal_hints.calls.size == lineup.riders.size - 1 }
 
   // Rivals may be said to notice any of the people.
   claim before rival_move(_, people) { people == lineup.people() }
@@ -46,6 +47,8 @@ pub fn play(lineup: Lineup, seed: u64) {
 }
 
 fn give_hints(round: Round, people: [Rider], edit prompter: Prompter) {
+  proved require every person in people { person.is_person() }
+
   for person in people {
     rank = round.floor.riders.find(person) else continue
     if round.floor.is_shared() {
@@ -57,6 +60,8 @@ fn give_hints(round: Round, people: [Rider], edit prompter: Prompter) {
 }
 
 fn show_privately(round: Round, rank: Size, edit prompter: Prompter, is_peek: Bool = false) {
+  proved require round.floor.riders.get(rank) is some(owner) and owner.is_person()
+
   // Hints are hidden again even if someone quits, or the input ends or can't be read.
   claim after wait_for_show(_, _) returned _ { hide called }
   claim after narration.whisper(_) returned _ { hide called }
@@ -136,6 +141,7 @@ fn rival_move(view: View, people: [Rider]) -> Move {
 }
 
 fn ask_move(round: Round, rank: Size, edit prompter: Prompter) -> Move {
+  proved require round.floor.riders.get(rank) is some(mover) and mover.is_person()
   claim if succeeds { round.floor.destination(rank, result) is not none }
 
   view = if round.floor.is_shared() { round.public_view(rank) } else { round.view(rank) }
