@@ -1,10 +1,10 @@
 # Notes
 
 ## Open questions about the spec
-- **Should `help` at "Press Enter to hide this." hide the screen?** Here it doesn't count as the
-  answer. It prints the rules and asks again, as at every question, and the next answer hides it all.
-- **May the replay line be split?** Long names can't fit on it in 79 columns. Here it continues on an
-  indented line, so the two parts have to be joined when they're pasted into a shell.
+- **Is a private screen right for advice while two or more people ride?** The ticket just prints the
+  advice, but it's worked out from the asker's hints, so in front of the others that would break rule
+  8. Here it goes on the asker's private screen, as a peek does. Advice from only what everyone knows
+  could be printed openly, but would break rule 11.
 
 ## Rules that must always hold
 1. An animal seats one rider, and nobody takes two animals.
@@ -19,6 +19,10 @@
 9. A private screen shows only its owner's hints, and is hidden before play goes on.
 10. Nobody's hints are revealed before the music stops, and the reveal is exactly what each rider
     was told.
+11. Advice is a move that I'm allowed to make, and exactly the one that a computer rider would make
+    in my place.
+12. Asking for advice changes nothing in the game: the same seed and moves give the same deals,
+    tells, computer moves and dashes, whether or not anyone asks.
 
 ## Other rules
 - The rings carry only the animals, and not the riders.
@@ -45,7 +49,10 @@
   that line lists everyone's tells for this beat and all later ones, even when one person is left.
 - A computer rider always makes the same move from the same position, hints and tells.
 - A seed fixes every round's stopping beat, however you play.
-- A game's lines fit in 79 columns. A longer list of riders continues on an indented line.
+- A game's lines fit in 79 columns. A longer list of riders continues on an indented line. The one
+  exception is the replay line, which is never split, so that it can be pasted.
+- `advice` or `a` works only at a question about a move, which lists it just before `help`. It costs
+  no move, can be asked for any number of times, and is followed by the same question.
 - Once every person is out, the remaining rounds can be watched. Their hints show only in the reveal.
 - The reveal follows the line that says who's out, in the order for ties, in every game.
 - A wrong answer costs no turn. The end of the input counts as quitting, which exits with 0.
@@ -63,5 +70,9 @@
   opens one. It ends with 100 empty lines, even on quitting, or if the input ends or can't be read.
 - Such a round's turns leave out the possible stops. `peek` or `p` shows them on the mover's private
   screen, after the whisper, and costs no move.
-- A round with one person has no private screens and no `peek`, and prints their hints openly.
-- `help` and `quit` work at every question, and quitting ends the game for everyone.
+- In such a round, advice is the only line on the mover's private screen. Once that's hidden, the
+  turn is printed again, as after a peek.
+- A round with one person has no private screens and no `peek`, and prints their hints and advice
+  openly.
+- `help` and `quit` work at every question, and quitting ends the game for everyone. At "Press Enter
+  to hide this.", `help` prints the rules and asks again, and the next answer hides it all.
