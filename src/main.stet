@@ -106,6 +106,6 @@ fn main() -> u8 {
     }
   }
 
-  for line in narration.replay(chosen, seed) { Console.print(line) }
+  Console.print(narration.replay(chosen, seed))
   0
 }

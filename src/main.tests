@@ -5,13 +5,19 @@ import ./referee { referee }
 
 fn with_tool(scene: fn()) { scenarios.run(main, autostart: false, scene) }
 
+// Only the replay line, which comes last, may pass 79 columns.
+fn fits_the_screen(output: Str) -> Bool {
+  lines = output.lines()
+  lines[..lines.size - 1].all(line => line.size < 80)
+}
+
 // Plays a whole game, by typing these lines over and over.
 fn refereed(riders: Int, seed: u64, lines: [Text], people: [Text] = ["You"]) {
   typed = List.filled(300, copy lines).flat_map(each => each)
   names = if people.size > 1 { " --people {people.join(",")}" } else { "" }
   game = run_command("--riders {riders} --seed {seed}{names}", input: typed.join("\n"))
   expect (game.exit_code, game.stderr) == (0, "")
-  expect game.stdout.lines().all(line => line.size < 80)
+  expect fits_the_screen(game.stdout)
   referee(game.stdout, typed, riders, people)
 }
 
@@ -217,14 +223,15 @@ test "quitting in a peek still hides it" with scenarios {
   })
 }
 
-test "a replay line with long names is continued, and still replays the game" with scenarios {
+test "a replay line with long names stays on one line, and replays the game" with scenarios {
   with_tool(() => {
     input = "show\nright\n".repeat(20)
     people = "aaaaaaaa,bbbbbbbb,cccccccc,dddddddd,eeeeeeee,ffffffff"
     first = run_command("--seed 18446744073709551615 --people {people}", input: input)
-    expect first.stdout.lines().all(line => line.size < 80)
-    (_, some(options)) = first.stdout.cut_text("again: ") else panic("no options")
-    expect run_command(options.words().list().join(" "), input: input) == first
+    expect fits_the_screen(first.stdout)
+    options =
+      first.stdout.lines().last()?.strip_prefix("To ride this one again: ") else panic("no options")
+    expect run_command(options, input: input) == first
   })
 }
 

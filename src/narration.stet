@@ -219,10 +219,11 @@ pub fn knew(view: View) -> Text {
 
 pub fn victory(winner: Rider) -> Text { "{doing(winner, "win", "wins")}, as the last rider left!" }
 
-pub fn replay(lineup: Lineup, seed: u64) -> List<Text> {
+// This is never split, however long it is, since it's there to be pasted.
+pub fn replay(lineup: Lineup, seed: u64) -> Text {
   names = lineup.people().map(person => person.title())
   people = if lineup.is_alone() { "" } else { " --people {names.join(",")}" }
-  fitted("To ride this one again: --riders {lineup.riders.size} --seed {seed}{people}")
+  "To ride this one again: --riders {lineup.riders.size} --seed {seed}{people}"
 }
 
 // Why a move that isn't legal can't be made from this spot.

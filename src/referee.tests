@@ -61,7 +61,7 @@ pub fn referee(printed: Str, typed: [Text], riders: Int, people: [Text]) {
   }
 
   expect game.line() == "{doing(remaining[0], "win", "s")}, as the last rider left!"
-  replay = game.long_line()
+  replay = game.line()
   expect replay.starts_with("To ride this one again: --riders {riders} --seed ")
   (_, names) = replay.cut_text(" --people ")
   expect (names else "You") == people.join(",") and game.printed.is_empty()

@@ -27,7 +27,8 @@ timeout 60 "$PROGRAM" --seed 18446744073709551615 --people $people < answers | t
 done > answers
 test "$(grep -c ' knew that ' game)" = 20
 test "$(grep -c 'Press Enter to hide this' game)" = 25
-test "$(grep -c '.\{80\}' game)" = 0
+test "$(grep '.\{80\}' game)" = "To ride this one again: --riders 6 --seed 18446744073709551615 \
+--people Aaaaaaaa,Bbbbbbbb,Cccccccc,Dddddddd,Eeeeeeee,Ffffffff"
 grep -q 'as the last rider left!' game
 
 # Bytes that aren't text, and a very long line, are just wrong answers.
