@@ -17,3 +17,4 @@ THE DASH   The shortest dash is settled first, then the next, and so on. Ties
 TELLS      A rider who strays from the seats by choice looks unworried about
            that beat. Rivals will guess that it's safe, so you can bluff them.
 THE MENU   "As things stand" leaves out the moves still to come on this beat.
+           Type advice to see what a computer rider would do in your place.

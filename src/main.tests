@@ -223,6 +223,35 @@ test "quitting in a peek still hides it" with scenarios {
   })
 }
 
+const mias_advice = "In your place, a computer rider would step left to inner 3.\n"
+
+test "advice is private while others ride, and the turn is then shown again" with scenarios {
+  with_tool(() => {
+    unadvised = first_screens("s\n\ns\n\n")
+    (_, some(turn)) = unadvised.cut_text("--- Beat 1 ---\n") else panic("no turn")
+    expect first_screens("s\n\ns\n\nadvice\na\n") == unadvised + call_mia.repeat(2)
+
+    screen = call_mia + mias_advice + offer_to_hide + hidden
+    expect first_screens("s\n\ns\n\na\nshow\n\n") == unadvised + screen + turn
+    for ending in ["", "quit\nleft\n"] {
+      expect first_screens("s\n\ns\n\na\nshow\n{ending}") == unadvised + screen
+    }
+  })
+}
+
+test "at any other question, advice is an answer like any other" with scenarios {
+  answer = each("advice", "a")
+  with_tool(() => {
+    screen = call_mia + mias_whisper + offer_to_hide + hidden
+    expect first_screens("{answer}\nshow\n{answer}\n") == call_mia + screen + call_tom
+
+    round = "right\nright\nblock\nin\n"
+    game = run_command("--riders 3 --seed 26", input: round + answer)
+    expect game == run_command("--riders 3 --seed 26", input: "{round}\n")
+    expect game.stdout.contains("=== Round 2")
+  })
+}
+
 test "a replay line with long names stays on one line, and replays the game" with scenarios {
   with_tool(() => {
     input = "show\nright\n".repeat(20)

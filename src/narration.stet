@@ -175,7 +175,18 @@ pub fn question(view: View) -> Text {
   if view.floor.is_shared() { words.push("peek") }
   mover = view.floor.riders[view.rank]
   whose = if mover is :you { "Your" } else { "{mover.title()}, your" }
-  "{whose} move? ({words.join(", ")}, help, quit)"
+  "{whose} move? ({words.join(", ")}, advice, help, quit)"
+}
+
+pub fn advice(view: View, move: Move) -> Text {
+  action = match move {
+    :left | :right | :step_in | :step_out => "step {move.word} to"
+    :cross => "cross to"
+    :block => "block"
+  }
+
+  to = view.floor.after(view.rank, move).spots[view.rank]
+  "In your place, a computer rider would {action} {located(to)}."
 }
 
 // Shows the floor as the music stopped, and each dash in the order that it was settled.

@@ -55,6 +55,19 @@ test "a move is reported with its tells" {
     == "Ada steps right to outer 6, looking unworried about beat 5."
 }
 
+test "advice names the move, and where it leads" {
+  in_gap = View { ..seen_on(1), floor: trio().after(0, :block) }
+  (view, move, wording) = each(
+    (seen_on(1), Move.left, "step left to outer 2"),
+    (seen_on(1), Move.right, "step right to outer 4"),
+    (seen_on(1), Move.cross, "cross to inner 3"),
+    (seen_on(1), Move.block, "block gap 3"),
+    (in_gap, Move.step_in, "step in to inner 3"),
+    (in_gap, Move.step_out, "step out to outer 3"),
+  )
+  expect advice(view, move) == "In your place, a computer rider would {wording}."
+}
+
 test "the menu previews each legal move, up to the last beat" {
   expect menu(seen_on(9)) == [
     "                   fewest steps to a seat",

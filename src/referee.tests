@@ -150,7 +150,7 @@ fn check_questions(edit game: Transcript, edit account: Account) -> (Text, Text)
   whose = if name == "You" { "Your" } else { "{name}, your" }
   peek = if account.people.size > 1 { ", peek" } else { "" }
   loop {
-    expect game.line() == "{whose} move? ({moves.keys().join(", ")}{peek}, help, quit)"
+    expect game.line() == "{whose} move? ({moves.keys().join(", ")}{peek}, advice, help, quit)"
     answer = game.typed.remove(0)
     if moves.keys().first_where(word => word.starts_with(answer)) is some(word) {
       return (name, word)

@@ -17,6 +17,9 @@ pub type Quit {}
 // Where answers come from, and what to print when one is "help".
 type Prompter { input: io.Reader, help: Text }
 
+// What a person is told that depends on their hints.
+type Secret = hints | peek | advice
+
 pub fn play(lineup: Lineup, seed: u64) {
   // Unless someone quits, rounds are played until one rider remains, and each has its reveal.
   claim if succeeds { Game.finish.calls.size == lineup.riders.size - 1 }
@@ -52,14 +55,22 @@ fn give_hints(round: Round, people: [Rider], edit prompter: Prompter) {
   for person in people {
     rank = round.floor.riders.find(person) else continue
     if round.floor.is_shared() {
-      show_privately(round, rank, edit prompter)
+      show_privately(:hints, round, rank, edit prompter)
     } else {
-      Console.print(narration.whisper(round.view(rank)))
+      show(:hints, round.view(rank))
     }
   }
 }
 
-fn show_privately(round: Round, rank: Size, edit prompter: Prompter, is_peek: Bool = false) {
+fn show(secret: Secret, view: View) {
+  match secret {
+    :hints => Console.print(narration.whisper(view))
+    :peek => print_lines([narration.whisper(view), narration.prospects(view)])
+    :advice => Console.print(narration.advice(view, rival.choose(view)))
+  }
+}
+
+fn show_privately(secret: Secret, round: Round, rank: Size, edit prompter: Prompter) {
   proved require round.floor.riders.get(rank) is some(owner) and owner.is_person()
 
   // Hints are hidden again even if someone quits, or the input ends or can't be read.
@@ -67,9 +78,7 @@ fn show_privately(round: Round, rank: Size, edit prompter: Prompter, is_peek: Bo
   claim after narration.whisper(_) returned _ { hide called }
 
   wait_for_show(round.floor.riders[rank], edit prompter)
-  view = round.view(rank)
-  Console.print(narration.whisper(view))
-  if is_peek { Console.print(narration.prospects(view)) }
+  show(secret, round.view(rank))
   _ = ask("Press Enter to hide this.", edit prompter) catch e {
     hide()
     fail e
@@ -151,8 +160,20 @@ fn ask_move(round: Round, rank: Size, edit prompter: Prompter) -> Move {
 
     answer = ask(narration.question(view), edit prompter)
     if round.floor.is_shared() and means(answer, "peek") {
-      show_privately(round, rank, edit prompter, is_peek: true)
+      show_privately(:peek, round, rank, edit prompter)
       print_lines(narration.turn(view))
+      continue
+    }
+
+    if means(answer, "advice") {
+      // Advice is worked out from the mover's hints, so it would give them away to other people.
+      if round.floor.is_shared() {
+        show_privately(:advice, round, rank, edit prompter)
+        print_lines(narration.turn(view))
+      } else {
+        show(:advice, view)
+      }
+
       continue
     }
 

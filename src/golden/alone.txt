@@ -19,6 +19,7 @@ THE DASH   The shortest dash is settled first, then the next, and so on. Ties
 TELLS      A rider who strays from the seats by choice looks unworried about
            that beat. Rivals will guess that it's safe, so you can bluff them.
 THE MENU   "As things stand" leaves out the moves still to come on this beat.
+           Type advice to see what a computer rider would do in your place.
 
 === Round 1: 2 riders, 1 animal ===
 The organist whispers to you: "It won't stop on beats 6, 8 and 10."
@@ -40,9 +41,9 @@ This beat is safe. Possible stops: 3 4 5 7 9
   move   to        beat 1   beat 2   beat 3   as things stand
   left   outer 6     3        4        3      NO SEAT
   right  outer 8     1        2        3      you get the Camel
-Your move? (left, right, help, quit)
+Your move? (left, right, advice, help, quit)
 That isn't a move, and you can't stand still.
-Your move? (left, right, help, quit)
+Your move? (left, right, advice, help, quit)
 You step right to outer 8.
 Ada steps right to inner 9.
 
@@ -64,7 +65,7 @@ This beat is safe. Possible stops: 3 4 5 7 9
   move   to        beat 2   beat 3   beat 4   as things stand
   left   outer 7     4        5        2      NO SEAT
   right  outer 9     2        3        4      you get the Camel
-Your move? (left, right, help, quit)
+Your move? (left, right, advice, help, quit)
 You step left to outer 7, looking unworried about beat 3.
 
 --- Beat 3 ---
@@ -84,7 +85,7 @@ This beat is RISKY. Possible stops: 3 4 5 7 9
   move   to        beat 3   beat 4   beat 5   as things stand
   left   outer 6     5        2        1      NO SEAT
   right  outer 8     5        4        1      NO SEAT
-Your move? (left, right, help, quit)
+Your move? (left, right, advice, help, quit)
 You step left to outer 6.
 Ada steps right to inner 11, looking unworried about beat 5.
 

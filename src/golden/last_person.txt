@@ -19,6 +19,7 @@ THE DASH   The shortest dash is settled first, then the next, and so on. Ties
 TELLS      A rider who strays from the seats by choice looks unworried about
            that beat. Rivals will guess that it's safe, so you can bluff them.
 THE MENU   "As things stand" leaves out the moves still to come on this beat.
+           Type advice to see what a computer rider would do in your place.
 SHARING    The board shows each rider's initial. Look away from other people's
            hints. On your turn, type peek to see your own again.
 
@@ -48,7 +49,7 @@ Order for moves and ties: Mia, Ada, Tom
   move   to        beat 1   beat 2   beat 3   as things stand
   left   inner 7     0        2        3      you get the Camel
   right  inner 9     2        0        2      you get the Camel
-Mia, your move? (left, right, peek, help, quit)
+Mia, your move? (left, right, peek, advice, help, quit)
 Mia steps left to inner 7.
 Ada steps left to outer 12.
 
@@ -68,7 +69,7 @@ Order for moves and ties: Mia, Ada, Tom
   right  inner 10    3        1        1      NO SEAT
   cross  outer 9     2        1        3      NO SEAT
   block  gap 9       3        1        3      NO SEAT
-Tom, your move? (left, right, cross, block, peek, help, quit)
+Tom, your move? (left, right, cross, block, peek, advice, help, quit)
 Tom steps right to inner 10.
 
 --- Beat 2 ---
@@ -88,7 +89,7 @@ Order for moves and ties: Ada, Tom, Mia
   move   to        beat 2   beat 3   beat 4   as things stand
   left   inner 9     1        3        3      you get the Camel
   right  inner 11    1        1        3      you get the Camel
-Tom, your move? (left, right, peek, help, quit)
+Tom, your move? (left, right, peek, advice, help, quit)
 Tom steps right to inner 11.
 
          1     2     3     4     5     6     7     8     9     10    11    12
@@ -105,7 +106,7 @@ Order for moves and ties: Ada, Tom, Mia
   move   to        beat 2   beat 3   beat 4   as things stand
   left   inner 6     4        3        0      NO SEAT
   right  inner 8     2        4        2      NO SEAT
-Mia, your move? (left, right, peek, help, quit)
+Mia, your move? (left, right, peek, advice, help, quit)
 Mia steps right to inner 8, looking unworried about beat 4.
 
 --- Beat 3 ---
@@ -125,7 +126,7 @@ Looking unworried: Mia about 4
   move   to        beat 3   beat 4   beat 5   as things stand
   left   inner 10    3        5        1      you get the Horse
   right  inner 12    1        3        3      you get the Camel
-Tom, your move? (left, right, peek, help, quit)
+Tom, your move? (left, right, peek, advice, help, quit)
 Tom steps left to inner 10, looking unworried about beat 4.
 
          1     2     3     4     5     6     7     8     9     10    11    12
@@ -143,7 +144,7 @@ Looking unworried: Mia and Tom about 4
   move   to        beat 3   beat 4   beat 5   as things stand
   left   inner 7     5        2        0      you get the Horse
   right  inner 9     4        4        0      NO SEAT
-Mia, your move? (left, right, peek, help, quit)
+Mia, your move? (left, right, peek, advice, help, quit)
 Mia steps left to inner 7.
 Ada notices how calm Mia looks, and changes course.
 Ada notices how calm Tom looks, and changes course.
@@ -192,7 +193,7 @@ This beat is safe. Possible stops: 3 4 6 9 10
   right  inner 7     0        2        4      you get the Camel
   cross  outer 6     2        4        4      you get the Camel
   block  gap 6       2        4        4      you get the Camel
-Mia, your move? (left, right, cross, block, help, quit)
+Mia, your move? (left, right, cross, block, advice, help, quit)
 Mia steps right to inner 7, looking unworried about beat 3.
 Ada steps left to outer 4.
 
@@ -215,7 +216,7 @@ Looking unworried: Mia about 3
   move   to        beat 2   beat 3   beat 4   as things stand
   left   inner 6     4        4        0      you get the Camel
   right  inner 8     2        4        2      you get the Camel
-Mia, your move? (left, right, help, quit)
+Mia, your move? (left, right, advice, help, quit)
 Mia steps right to inner 8, looking unworried about beat 4.
 
 --- Beat 3 ---
@@ -236,7 +237,7 @@ Looking unworried: Mia about 3; Mia about 4
   move   to        beat 3   beat 4   beat 5   as things stand
   left   inner 7     6        2        0      NO SEAT
   right  inner 9     4        4        0      NO SEAT
-Mia, your move? (left, right, help, quit)
+Mia, your move? (left, right, advice, help, quit)
 Mia steps left to inner 7.
 Ada crosses to inner 3.
 

@@ -19,6 +19,7 @@ THE DASH   The shortest dash is settled first, then the next, and so on. Ties
 TELLS      A rider who strays from the seats by choice looks unworried about
            that beat. Rivals will guess that it's safe, so you can bluff them.
 THE MENU   "As things stand" leaves out the moves still to come on this beat.
+           Type advice to see what a computer rider would do in your place.
 SHARING    The board shows each rider's initial. Look away from other people's
            hints. On your turn, type peek to see your own again.
 

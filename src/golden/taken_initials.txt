@@ -19,6 +19,7 @@ THE DASH   The shortest dash is settled first, then the next, and so on. Ties
 TELLS      A rider who strays from the seats by choice looks unworried about
            that beat. Rivals will guess that it's safe, so you can bluff them.
 THE MENU   "As things stand" leaves out the moves still to come on this beat.
+           Type advice to see what a computer rider would do in your place.
 SHARING    The board shows each rider's initial. Look away from other people's
            hints. On your turn, type peek to see your own again.
 
@@ -50,7 +51,7 @@ Order for moves and ties: Cleo, Finn, Bob, Ann, Dev, Esme
   move   to        beat 1   beat 2   beat 3   as things stand
   left   inner 9     1        1        0      you get the Horse
   right  inner 11    1        1        0      you get the Horse
-Bob, your move? (left, right, peek, help, quit)
+Bob, your move? (left, right, peek, advice, help, quit)
 Bob steps left to inner 9.
 
          1     2     3     4     5     6     7     8     9     10    11    12
@@ -69,7 +70,7 @@ Order for moves and ties: Cleo, Finn, Bob, Ann, Dev, Esme
   right  outer 1     4        1        0      you get the Lion
   cross  inner 12    2        0        0      you get the Lion
   block  gap 12      3        1        0      you get the Lion
-Ann, your move? (left, right, cross, block, peek, help, quit)
+Ann, your move? (left, right, cross, block, peek, advice, help, quit)
 Ann steps right to outer 1.
 Dev crosses to outer 6.
 Esme steps right to outer 3.
@@ -93,7 +94,7 @@ Order for moves and ties: Finn, Bob, Ann, Dev, Esme, Cleo
   right  inner 10    3        1        1      you get the Camel
   cross  outer 9     1        1        0      you get the Camel
   block  gap 9       2        0        1      you get the Camel
-Bob, your move? (left, right, cross, block, peek, help, quit)
+Bob, your move? (left, right, cross, block, peek, advice, help, quit)
 Bob crosses to outer 9.
 
          1     2     3     4     5     6     7     8     9     10    11    12
@@ -110,6 +111,6 @@ Order for moves and ties: Finn, Bob, Ann, Dev, Esme, Cleo
   move   to        beat 2   beat 3   beat 4   as things stand
   left   outer 12    1        0        0      you get the Lion
   right  outer 2     3        0        0      NO SEAT
-Ann, your move? (left, right, peek, help, quit)
+Ann, your move? (left, right, peek, advice, help, quit)
 You step off the carousel.
 To ride this one again: --riders 6 --seed 3 --people Ann,Bob

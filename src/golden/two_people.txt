@@ -19,6 +19,7 @@ THE DASH   The shortest dash is settled first, then the next, and so on. Ties
 TELLS      A rider who strays from the seats by choice looks unworried about
            that beat. Rivals will guess that it's safe, so you can bluff them.
 THE MENU   "As things stand" leaves out the moves still to come on this beat.
+           Type advice to see what a computer rider would do in your place.
 SHARING    The board shows each rider's initial. Look away from other people's
            hints. On your turn, type peek to see your own again.
 
@@ -49,7 +50,7 @@ Order for moves and ties: Mia, Tom
   move   to        beat 1   beat 2   beat 3   as things stand
   left   inner 3     3        1        1      NO SEAT
   right  inner 5     5        1        1      NO SEAT
-Mia, your move? (left, right, peek, help, quit)
+Mia, your move? (left, right, peek, advice, help, quit)
 Mia steps right to inner 5.
 
          1     2     3     4     5     6     7     8     9     10    11    12
@@ -66,7 +67,7 @@ Order for moves and ties: Mia, Tom
   move   to        beat 1   beat 2   beat 3   as things stand
   left   outer 10    3        5        3      you get the Camel
   right  outer 12    1        3        5      you get the Camel
-Tom, your move? (left, right, peek, help, quit)
+Tom, your move? (left, right, peek, advice, help, quit)
 Tom steps left to outer 10.
 
 --- Beat 2 ---
@@ -85,7 +86,7 @@ Order for moves and ties: Tom, Mia
   move   to        beat 2   beat 3   beat 4   as things stand
   left   outer 9     7        3        0      NO SEAT
   right  outer 11    5        5        1      NO SEAT
-Tom, your move? (left, right, peek, help, quit)
+Tom, your move? (left, right, peek, advice, help, quit)
 Tom steps left to outer 9.
 
          1     2     3     4     5     6     7     8     9     10    11    12
@@ -102,7 +103,7 @@ Order for moves and ties: Tom, Mia
   move   to        beat 2   beat 3   beat 4   as things stand
   left   inner 4     1        1        3      you get the Camel
   right  inner 6     3        1        1      you get the Camel
-Mia, your move? (left, right, peek, help, quit)
+Mia, your move? (left, right, peek, advice, help, quit)
 Everyone but Mia, look away. Mia, type show.
 The organist whispers to you: "It won't stop on beats 4, 6 and 7."
 This beat is safe. Possible stops: 3 5 8 9 10
@@ -123,7 +124,7 @@ Order for moves and ties: Tom, Mia
   move   to        beat 2   beat 3   beat 4   as things stand
   left   inner 4     1        1        3      you get the Camel
   right  inner 6     3        1        1      you get the Camel
-Mia, your move? (left, right, peek, help, quit)
+Mia, your move? (left, right, peek, advice, help, quit)
 Mia steps left to inner 4, looking unworried about beat 4.
 
 --- Beat 3 ---
@@ -143,7 +144,7 @@ Looking unworried: Mia about 4
   move   to        beat 3   beat 4   beat 5   as things stand
   left   inner 3     3        5        1      you get the Camel
   right  inner 5     1        3        3      you get the Camel
-Mia, your move? (left, right, peek, help, quit)
+Mia, your move? (left, right, peek, advice, help, quit)
 Mia steps left to inner 3.
 
          1     2     3     4     5     6     7     8     9     10    11    12
@@ -163,7 +164,7 @@ Looking unworried: Mia about 4
   right  outer 10    5        1        1      NO SEAT
   cross  inner 9     3        1        1      NO SEAT
   block  gap 9       4        0        2      NO SEAT
-Tom, your move? (left, right, cross, block, peek, help, quit)
+Tom, your move? (left, right, cross, block, peek, advice, help, quit)
 Tom crosses to inner 9.
 
 *** The music stops on beat 3! ***
