@@ -37,6 +37,12 @@ const six_people: Str = embed "golden/six_people.txt"
 const two_people: Str = embed "golden/two_people.txt"
 const last_person: Str = embed "golden/last_person.txt"
 const taken_initials: Str = embed "golden/taken_initials.txt"
+const advice_repeated: Str = embed "golden/advice_repeated.txt"
+const advice_ignored: Str = embed "golden/advice_ignored.txt"
+const advice_at_a_gap: Str = embed "golden/advice_at_a_gap.txt"
+const advice_between_rounds: Str = embed "golden/advice_between_rounds.txt"
+const advice_for_last_person: Str = embed "golden/advice_for_last_person.txt"
+const long_replay: Str = embed "golden/long_replay.txt"
 
 test "a game alone ends with the reveal, and has no peek" with scenarios {
   worded("--riders 2 --seed 1", "peek\nright\nleft\nleft\n", alone)
@@ -59,6 +65,34 @@ test "a rival notices each person, and the last person's hints are printed openl
 test "people take the computer riders' initials, and one quits for everyone" with scenarios {
   input = "show\n\nshow\n\nleft\nright\ncross\nquit\n"
   worded("--riders 6 --seed 3 --people Ann,Bob", input, taken_initials)
+}
+
+test "advice can be asked for again, in any case and with spaces" with scenarios {
+  worded("--riders 5 --seed 7", "advice\ncross\na\n ADVICE \nright\nquit\n", advice_repeated)
+}
+
+test "advice needn't be followed" with scenarios {
+  worded("--riders 2 --seed 0", "a\nblock\na\nin\na\nblock\na\nin\n", advice_ignored)
+}
+
+test "advice is given on the way to a gap, at it and in it" with scenarios {
+  worded("--riders 2 --seed 50", "advice\nright\nadvice\nblock\nadvice\nin\n", advice_at_a_gap)
+}
+
+test "advice between rounds just starts the next one" with scenarios {
+  input = "a\nright\na\nright\na\nblock\na\nin\nadvice\n"
+  worded("--riders 3 --seed 26", input, advice_between_rounds)
+}
+
+test "the last person's advice is printed openly" with scenarios {
+  together = "show\n\nshow\n\nright\nright\nright\ncross\nright\nleft\n"
+  input = "{together}\nadvice\nblock\nadvice\nout\nadvice\nleft\n"
+  worded("--riders 3 --seed 76 --people Mia,Tom", input, advice_for_last_person)
+}
+
+test "four ordinary names don't split the replay line" with scenarios {
+  options = "--riders 6 --seed 123456789 --people Caroline,Benjamin,Fiorella,Geoffrey"
+  worded(options, "quit\n", long_replay)
 }
 
 test "a whole game keeps the rules" with scenarios {
