@@ -103,8 +103,8 @@ test "a whole game keeps the rules" with scenarios {
 }
 
 test "any game keeps the rules" (riders: RiderCount, seed: u64, moves: [Move; 7]) with scenarios {
-  // Wherever the player is, one of the last two is legal, so the game can't stall.
-  lines = moves.map(move => "{move.word}") + ["in", "right"]
+  // Wherever the player is, "in" or "right" is legal, so the game can't stall.
+  lines = moves.map(move => "{move.word}") + ["a", "in", "advice", "right"]
   with_tool(() => refereed(riders, seed, lines))
 }
 
@@ -126,7 +126,7 @@ test "any game of several people keeps the rules" (
   moves: [Move; 7],
 ) with scenarios {
   set_time_limit(120s)
-  lines = moves.map(move => "{move.word}") + ["in", "right", "p", "s", "left"]
+  lines = moves.map(move => "{move.word}") + ["in", "right", "p", "s", "left", "a", "s", "in"]
   people = friends[..min(counts[0], counts[1])]
   with_tool(() => refereed(max(counts[0], counts[1]), seed, lines, people))
 }

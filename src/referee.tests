@@ -35,8 +35,8 @@ type Account {
   tells: List<(Text, Int)> = [],  // Who has looked unworried about which beat.
 }
 
-// Each typed line has to be a move, "show", "peek" or the first letter of one, and there have to be
-// enough to finish. Someone who plays alone is the one person "You".
+// Each typed line has to be a move, "show", "peek", "advice" or the first letter of one, and there
+// have to be enough to finish. Someone who plays alone is the one person "You".
 pub fn referee(printed: Str, typed: [Text], riders: Int, people: [Text]) {
   marked = printed.replace("\n".repeat(101), "\n{hidden}\n")
   lines = marked.lines().filter(line => not line.is_blank()).map(line => "{line}")
@@ -162,11 +162,33 @@ fn check_questions(edit game: Transcript, edit account: Account) -> (Text, Text)
       expect game.line() == account.prospects(name)
       check_hiding(edit game)
       check_prospects(edit game, edit account, name)
+    } else if answer is "advice" | "a" {
+      check_advice(edit game, edit account, name)
     } else if answer is "peek" | "p" | "show" | "s" {
       expect game.line() == "That isn't a move, and you can't stand still."
     } else {
       expect game.line().contains("gap")
     }
+  }
+}
+
+// Advice has to be a legal move, and out of other people's sight.
+fn check_advice(edit game: Transcript, edit account: Account, name: Str) {
+  if account.people.size > 1 { check_opening(edit game, name) }
+  allowed = account.moves(name).map((word, to) => {
+    action = match to {
+      :in_gap(place) => "block gap {place}"
+      :on(ring, place) if word == "cross" => "cross to {ring.name} {place}"
+      :on(ring, place) => "step {word} to {ring.name} {place}"
+    }
+
+    "In your place, a computer rider would {action}."
+  })
+
+  expect allowed.has(game.line())
+  if account.people.size > 1 {
+    check_hiding(edit game)
+    check_prospects(edit game, edit account, name)
   }
 }
 
