@@ -307,23 +307,91 @@ fn story(output: Str) -> List<Text> {
   renamed.lines().filter(line => phrases.any(phrase => line.contains(phrase))).map(line => "{line}")
 }
 
+const namesakes: List<Text> = ["Yo", "Ada", "Bram", "Cleo", "Dev", "Esme"]
+
+// The word to type for the move that a line reports, if it reports one.
+fn move_in(line: Str) -> Text? {
+  if line.starts_with(" ") { return none }  // The menu is indented.
+  match line.words().list() {
+    [_, "step" | "steps", direction, ..] => direction
+    [_, "cross" | "crosses", ..] => "cross"
+    [_, "block" | "blocks", ..] => "block"
+    else => none
+  }
+}
+
+fn moves_by(people: [Text], lines: [Text]) -> List<Text> {
+  lines.filter(line => people.has(line.cut(' ').0)).filter_map(line => move_in(line))
+}
+
+// What this many people type to make these moves. Each "show" that no screen needs is just a wrong
+// answer.
+fn typing(moves: [Text], people: Int, is_asking: Bool = false) -> Text {
+  shows = "show\n".repeat(2 * people + 1)
+  asking = if is_asking { "advice\nshow\nshow\n" } else { "" }
+  moves.map(move => "{shows}{asking}{move}\n").join("") + shows
+}
+
 test "people take the places of You, Ada and so on" (riders: RiderCount, seed: u64) with scenarios {
   set_time_limit(120s)
   with_tool(() => {
     options = "--riders {riders} --seed {seed}"
     expected = story(run_command(options, input: "right\n".repeat(60)).stdout)
     for count in 2..=riders {
-      // The people repeat those moves. Each "show" that no screen needs is just a wrong answer.
-      people = ["Yo", "Ada", "Bram", "Cleo", "Dev", "Esme"][..count]
-      shows = "show\n".repeat(2 * count + 1)
-      moves = expected.filter_map(line => {
-        [name, verb, direction, ..] = line.words().list() else return none
-        if not people.has(name) or verb == "knew" { return none }
-        some("{shows}{if verb == "steps" { direction } else { verb.first_bytes(1) }}\n")
-      })
-
-      game = run_command("{options} --people {people.join(",")}", input: moves.join("") + shows)
+      people = namesakes[..count]
+      input = typing(moves_by(people, expected), count)
+      game = run_command("{options} --people {people.join(",")}", input: input)
       expect story(game.stdout) == expected
+    }
+  })
+}
+
+test "advice is the move that a computer rider made in that place" (riders: RiderCount, seed: u64)
+    with scenarios {
+  set_time_limit(120s)
+  with_tool(() => {
+    options = "--riders {riders} --seed {seed}"
+    original = story(run_command(options, input: "right\n".repeat(60)).stdout)
+    people = namesakes[..riders]
+    input = typing(moves_by(people, original), riders, is_asking: true)
+    output = run_command("{options} --people {people.join(",")}", input: input).stdout
+    advised =
+      output.lines().filter_map(line => line.strip_prefix("In your place, a computer rider would "))
+    reports = original.filter(line => move_in(line) is not none)
+    expect advised.size == reports.size
+    for at, report in reports {
+      if not report.starts_with("Yo ") { expect move_in("Ada {advised[at]}") == move_in(report) }
+    }
+  })
+}
+
+// All that's printed, apart from what comes between a question about a move and that move.
+fn without_questions(output: Str) -> List<Text> {
+  var kept = List<Text>(), is_asking = false
+  for line in output.lines() {
+    is_asking = line.contains(" move? (") or (is_asking and move_in(line) is none)
+    if not is_asking { kept.push(line) }
+  }
+
+  kept
+}
+
+test "asking for advice changes nothing in the game" (
+  riders: RiderCount,
+  seed: u64,
+  moves: [Move; 7],
+) with scenarios {
+  set_time_limit(120s)
+  words =
+    List.filled(200, moves.map(move => "{move.word}") + ["in", "right"]).flat_map(each => each)
+  with_tool(() => {
+    for count in [1, 2, Int(riders)] {
+      names = if count > 1 { " --people {friends[..count].join(",")}" } else { "" }
+      options = "--riders {riders} --seed {seed}{names}"
+      plain = run_command(options, input: typing(words, count)).stdout
+      advised = run_command(options, input: typing(words, count, is_asking: true)).stdout
+      expect advised.contains("In your place") and advised.contains("as the last rider left!")
+      expect without_questions(advised) == without_questions(plain)
     }
   })
 }

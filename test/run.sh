@@ -31,6 +31,19 @@ test "$(grep '.\{80\}' game)" = "To ride this one again: --riders 6 --seed 18446
 --people Aaaaaaaa,Bbbbbbbb,Cccccccc,Dddddddd,Eeeeeeee,Ffffffff"
 grep -q 'as the last rider left!' game
 
+# Six people who ask for advice on every move, and follow it.
+move=advice
+timeout 60 "$PROGRAM" --seed 18446744073709551615 --people $people < answers | tee game | while read -r line; do
+  case $line in
+    *"type show.") echo show ;;
+    "In your place"*) move=${line#*would }; move=${move#step }; move=${move%% *} ;;
+    *"your move?"*) echo $move; move=advice ;;
+    "Press Enter"*) echo ;;
+  esac
+done > answers
+test "$(grep -c '^In your place' game)" = "$(grep -cE '^[A-F][a-f]+ (steps|crosses|blocks) ' game)"
+grep -q 'as the last rider left!' game
+
 # Bytes that aren't text, and a very long line, are just wrong answers.
 { printf '\377\376\n'; head -c 10000000 /dev/zero; printf '\nquit\r\n'; } | "$PROGRAM" > nonsense
 test "$(grep -c "That isn't a move" nonsense)" = 2
