@@ -33,6 +33,11 @@ claim before narration.turn(view) {
   if view.floor.is_shared() { is_public(view) } else { is_persons_own(view) }
 }
 
+// Advice is the move that a computer rider chooses from a person's own view, so it's as private as
+// their hints. It's never a move that they'd be refused.
+claim before narration.advice(view, move) { is_persons_own(view) and move == rival.choose(view) }
+claim before narration.advice(view, move) { view.floor.destination(view.rank, move) is not none }
+
 // A private screen is hidden before the next screen, turn or move.
 claim before session.wait_for_show(_, _) { is_all_hidden() }
 claim before narration.turn(_) { is_all_hidden() }

@@ -76,6 +76,7 @@ fn show_privately(secret: Secret, round: Round, rank: Size, edit prompter: Promp
   // Hints are hidden again even if someone quits, or the input ends or can't be read.
   claim after wait_for_show(_, _) returned _ { hide called }
   claim after narration.whisper(_) returned _ { hide called }
+  claim after narration.advice(_, _) returned _ { hide called }
 
   wait_for_show(round.floor.riders[rank], edit prompter)
   show(secret, round.view(rank))
@@ -151,7 +152,14 @@ fn rival_move(view: View, people: [Rider]) -> Move {
 
 fn ask_move(round: Round, rank: Size, edit prompter: Prompter) -> Move {
   proved require round.floor.riders.get(rank) is some(mover) and mover.is_person()
+  proved require round.to_move == rank
   claim if succeeds { round.floor.destination(rank, result) is not none }
+
+  // Advice is for the mover, as the round stands now. Only a move that they type ends their turn.
+  claim before narration.advice(seen, _) { identical(seen, round.view(rank)) }
+  claim if succeeds {
+    last ask(_, _) returned answer and means(answer, result.word)
+  }
 
   view = if round.floor.is_shared() { round.public_view(rank) } else { round.view(rank) }
   print_lines(narration.turn(view))
@@ -171,7 +179,7 @@ fn ask_move(round: Round, rank: Size, edit prompter: Prompter) -> Move {
         show_privately(:advice, round, rank, edit prompter)
         print_lines(narration.turn(view))
       } else {
-        show(:advice, view)
+        show(:advice, round.view(rank))
       }
 
       continue
