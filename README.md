@@ -12,7 +12,8 @@ everyone's hints are revealed, so you learn who was bluffing.
     tmp/main --people Mia,Tom      # 2 to 6 people at one terminal
 
 The game begins with [its rules](src/help.txt). Type `left`, `right`, `cross`, `block`, `in`, `out`,
-`help` or `quit`, or just the first letter. With seed 7, `left` and then `right` bring you (@) here:
+`advice`, `help` or `quit`, or just the first letter. With seed 7, `left` and then `right` bring you
+(@) here:
 
 ```
          1     2     3     4     5     6     7     8     9     10    11    12
@@ -30,12 +31,17 @@ This beat is RISKY. Possible stops: 3 7 8 9 10
   move   to        beat 3   beat 4   beat 5   as things stand
   left   outer 11    0        1        1      NO SEAT
   right  outer 1     2        1        0      you get the Swan
-Your move? (left, right, help, quit)
+Your move? (left, right, advice, help, quit)
 ```
 
 The `next` rows show where the animals will be a beat later. For each beat, the menu shows the
 shortest dash that you could have if nobody made a new block. "As things stand" leaves out the moves
 still to come on this beat, which here is Dev's.
+
+If you're unsure, type `advice` to see what a computer rider would do, knowing just what you know. It
+costs no move, and you needn't follow it:
+
+    In your place, a computer rider would step right to outer 1.
 
 ## Playing with friends
 Give `--people` names of 1 to 8 letters. Their initials mark them on the board, so those have to
@@ -50,8 +56,9 @@ Press Enter to hide this.
 
 Hiding prints 100 empty lines, so **people are trusted not to scroll back.** Everyone watches the
 turns, which leave out the possible stops. On yours, type `peek` to see your hints and possible stops
-in private, which costs no move. Once only one person rides, theirs are printed openly. `quit` ends
-the game for everyone.
+in private, which costs no move. Advice comes on your private screen too, since it could give your
+hints away. Once only one person rides, all of that is printed openly. `quit` ends the game for
+everyone.
 
 ## What's proved
 The proofs are about calls that return, and stop short of the text that's read and printed.
@@ -88,8 +95,8 @@ The proofs are about calls that return, and stop short of the text that's read a
   other person rides. The real stop is always among those stops. Putting them into words is only
   tested.
 - While two or more people ride and the music plays, your hints are only read while your own private
-  screen is open. Nobody else's whisper or possible stops are written then. Those rounds' turns are
-  written from what everyone can see, with no hints.
+  screen is open. Nobody else's whisper, possible stops or advice are written then. Those rounds'
+  turns are written from what everyone can see, with no hints.
 - A private screen opens only on the answer `show` or `s`. It's hidden by 100 empty lines before the
   next screen, turn or move, even if someone quits, or the input ends or can't be read. That its
   question names the right person is only tested.
@@ -98,10 +105,17 @@ The proofs are about calls that return, and stop short of the text that's read a
 - A rival is said to notice you exactly when your tells changed its move. That line isn't part of
   your view: it depends on the rival's hints, and so gives away a little about them.
 
+**Advice**
+- It's a move that you're allowed to make, and is the one that a computer rider chooses from your own
+  view of the round as it stands. Putting it into words is only tested.
+- Asking is never taken for a move: only a move that you type ends your turn.
+
 ## What's only tested
 - Everything that's read and printed. [A referee](src/referee.tests) replays whole games from their
   text, for one to six people. It checks each move, board, order, dash and private screen, the whisper
-  against the possible stops and the reveal, and every row of the menu.
+  against the possible stops and the reveal, every row of the menu, and that advice is a legal move.
+- That the same seed and moves give the same game whether or not anyone asks for advice, and that
+  people who take computer riders' places are advised to make just the moves that those riders made.
 - Which lists of people are refused, which computer riders fill up, that every rider's mark is
   different, and that names don't change a seed's deals, stops or computer moves.
 - That the draws are fair: any beat from 3 to 10 may be the stop, a hand of hints doesn't point to
