@@ -158,7 +158,7 @@ fn ask_move(round: Round, rank: Size, edit prompter: Prompter) -> Move {
   // Advice is for the mover, as the round stands now. Only a move that they type ends their turn.
   claim before narration.advice(seen, _) { identical(seen, round.view(rank)) }
   claim if succeeds {
-    last ask(_, _) returned answer and means(answer, result.word)
+    last ask(_, _) returned answer and (answer == result.word or answer == result.word[..1])
   }
 
   view = if round.floor.is_shared() { round.public_view(rank) } else { round.view(rank) }
