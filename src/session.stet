@@ -32,6 +32,9 @@ pub fn play(lineup: Lineup, seed: u64) {
   var prompter = Prompter { input: io.stdin(), help: narration.rules(lineup) }
   print_lines(["MUSICAL CAROUSEL SEATS", "", prompter.help.trim_end()])
   for number in 1..lineup.riders.size {
+    // No screen is left open between rounds. The prover can find this, but only by a long search.
+    invariant after wait_for_show(_, _) returned _ { hide called }
+
     if number > 1 {
       verb = if game.riders.any(rider => rider.is_person()) { "play" } else { "watch" }
       _ = ask("Press Enter to {verb} round {number}, or type quit.", edit prompter)
@@ -51,6 +54,7 @@ pub fn play(lineup: Lineup, seed: u64) {
 
 fn give_hints(round: Round, people: [Rider], edit prompter: Prompter) {
   proved require every person in people { person.is_person() }
+  claim after wait_for_show(_, _) returned _ { hide called }
 
   for person in people {
     rank = round.floor.riders.find(person) else continue
@@ -106,6 +110,7 @@ fn hide() {
 fn play_music(edit round: Round, people: [Rider], edit prompter: Prompter) {
   claim is_permutation(round.floor.riders, old round.floor.riders)
   claim if succeeds { round.to_move is none }
+  claim after wait_for_show(_, _) returned _ { hide called }
 
   // The music stops on the beat that was fixed beforehand.
   claim if succeeds { (old round).stops_on(round.beat) }
