@@ -61,7 +61,9 @@ hints away. Once only one person rides, all of that is printed openly. `quit` en
 everyone.
 
 ## What's proved
-The proofs are about calls that return, and stop short of the text that's read and printed.
+The proofs cover the rules, and what each message is worked out from. They don't cover its wording, or
+when and whether it's printed. So **it's only tested that your hints are never printed in front of
+other people.** Nor do the proofs rule out a crash or a hang.
 
 **The floor**
 - Each move leads where the rules say, and is allowed unless it goes into or through a gap that
@@ -75,45 +77,42 @@ The proofs are about calls that return, and stop short of the text that's read a
   steps to squeeze past a blocker.
 - Each animal seats one rider, and all riders but one get one animal each.
 - The shortest dashes are settled first, and ties go to the rider who's earlier in the order. A
-  rider who's equally near two free animals takes the one that's listed first. That the list is
+  rider who's equally near two free animals takes the first in a fixed list. That the list is
   alphabetical is only tested.
 - The dash waits for the music to stop. It removes the rider who got no seat, and nobody else. A
-  game that's played to the end has one dash for each rider but one.
-- The dash's board and order are drawn from the floor that it was settled on. The drawing itself is
-  only tested.
+  game that's played to the end goes on until one rider remains.
+- The board and the order that come with the dash are the ones that it was settled on.
 
 **The secrets**
 - A round is dealt once, and nothing changes its stopping beat or its hints afterward. The music
   stops on exactly that beat.
 - Each rider is told three different beats from 3 to 10, and the music never stops on one of them.
-- The view of a round that a rider is given holds their own hints. It doesn't depend on the stopping
-  beat or on the others' hints, apart from what their moves have shown. Tells are worked out only
-  from what everyone can see.
-- Every move of a computer rider is the one that it chooses from its own view. It's given nothing
-  else, not even a random generator.
-- Your whisper and your possible stops are written from your own view, and so are your turns if no
-  other person rides. The real stop is always among those stops. Putting them into words is only
-  tested.
-- While two or more people ride and the music plays, your hints are only read while your own private
-  screen is open. Nobody else's whisper, possible stops or advice are written then. Those rounds'
-  turns are written from what everyone can see, with no hints.
+- What a rider knows is their own hints and what everyone can see, and not the stopping beat. Tells are
+  worked out only from what everyone can see. But the line "Ada notices…" depends on her hints, and so
+  gives away a little about them.
+- A computer rider chooses every move from just what it knows.
+- Your whisper, possible stops and advice are worked out from just what you know. The real stop is
+  always among your possible stops.
+- While two or more people ride and the music plays, your hints are only looked up while your own
+  private screen is open, and no other person's are looked up then. The turns that everyone watches
+  are worked out with no hints.
 - A private screen opens only on the answer `show` or `s`. It's hidden by 100 empty lines before the
-  next screen, turn or move, even if someone quits, or the input ends or can't be read. That its
-  question names the right person is only tested.
+  next screen, turn or move, even if someone types `quit`, or the input ends or can't be read. Ctrl-C
+  doesn't hide it. That its question names the right person is only tested.
 - The reveal waits for the music to stop. It has a line for each rider of that round, in the order
-  for ties, which is written from the hints that they were dealt.
-- A rival is said to notice you exactly when your tells changed its move. That line isn't part of
-  your view: it depends on the rival's hints, and so gives away a little about them.
+  for ties, which is worked out from the hints that they were dealt.
 
 **Advice**
-- It's a move that you're allowed to make, and is the one that a computer rider chooses from your own
-  view of the round as it stands. Putting it into words is only tested.
-- Asking is never taken for a move: only a move that you type ends your turn.
+- It's a move that you're allowed to make, and is the one that a computer rider would choose in your
+  place, as the round stands.
+- Asking is never taken for a move. That the game plays the move that you do type is only tested.
 
 ## What's only tested
 - Everything that's read and printed. [A referee](src/referee.tests) replays whole games from their
   text, for one to six people. It checks each move, board, order, dash and private screen, the whisper
-  against the possible stops and the reveal, every row of the menu, and that advice is a legal move.
+  against the possible stops and the reveal, every row of the menu, the winner, and that advice is a
+  legal move.
+- That a rival is said to notice you exactly when your tells changed its move.
 - That the same seed and moves give the same game whether or not anyone asks for advice, and that
   people who take computer riders' places are advised to make just the moves that those riders made.
 - Which lists of people are refused, which computer riders fill up, that every rider's mark is
