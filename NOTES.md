@@ -1,10 +1,7 @@
 # Notes
 
 ## Open questions about the spec
-- **Is a private screen right for advice while two or more people ride?** The ticket just prints the
-  advice, but it's worked out from the asker's hints, so in front of the others that would break rule
-  8. Here it goes on the asker's private screen, as a peek does. Advice from only what everyone knows
-  could be printed openly, but would break rule 11.
+None.
 
 ## Rules that must always hold
 1. An animal seats one rider, and nobody takes two animals.
