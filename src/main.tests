@@ -43,6 +43,11 @@ const advice_at_a_gap: Str = embed "golden/advice_at_a_gap.txt"
 const advice_between_rounds: Str = embed "golden/advice_between_rounds.txt"
 const advice_for_last_person: Str = embed "golden/advice_for_last_person.txt"
 const long_replay: Str = embed "golden/long_replay.txt"
+const certain_advice: Str = embed "golden/certain_advice.txt"
+const certain_rival: Str = embed "golden/certain_rival.txt"
+const certain_in_private: Str = embed "golden/certain_in_private.txt"
+const certain_crossing: Str = embed "golden/certain_crossing.txt"
+const certain_already: Str = embed "golden/certain_already.txt"
 
 test "a game alone ends with the reveal, and has no peek" with scenarios {
   worded("--riders 2 --seed 1", "peek\nright\nleft\nleft\n", alone)
@@ -93,6 +98,32 @@ test "the last person's advice is printed openly" with scenarios {
 test "four ordinary names don't split the replay line" with scenarios {
   options = "--riders 6 --seed 123456789 --people Caroline,Benjamin,Fiorella,Geoffrey"
   worded(options, "quit\n", long_replay)
+}
+
+test "advice keeps a certain seat, when the hints rule out every later beat" with scenarios {
+  input = "left\nleft\nblock\nout\nleft\nright\nright\nadvice\nleft\nquit\n"
+  worded("--riders 5 --seed 418", input, certain_advice)
+}
+
+test "a computer rider keeps a certain seat on the last beat" with scenarios {
+  worded("--riders 5 --seed 1", "left\n".repeat(10) + "quit\n", certain_rival)
+}
+
+test "private advice keeps a certain seat that's two steps away" with scenarios {
+  opening = "show\n\nshow\n\nright\nright\nblock\nright\nright\nout\ncross\ncross\n"
+  ending = "cross\ncross\nright\n" + "advice\nshow\n\nright\n".repeat(2) + "quit\n"
+  input = opening + "right\n".repeat(7) + ending
+  worded("--riders 3 --seed 138 --people Mia,Tom", input, certain_in_private)
+}
+
+test "a computer rider crosses to a certain seat" with scenarios {
+  input = "right\ncross\nleft\nleft\nleft\nblock\nin\ncross\nright\nleft\nquit\n"
+  worded("--riders 5 --seed 118", input, certain_crossing)
+}
+
+test "advice that's already certain stands, though it's last in the menu" with scenarios {
+  input = "right\ncross\nblock\nout\nleft\nleft\nright\nright\nadvice\nright\nquit\n"
+  worded("--riders 3 --seed 8", input, certain_already)
 }
 
 test "a whole game keeps the rules" with scenarios {
