@@ -3,6 +3,7 @@
 import fnv
 import random
 import ./carousel { Move, Seat, Spot, all_spots }
+import ./certainty { is_certain }
 import ./dash
 import ./floor { Floor, Rider }
 import ./round { View, first_stop, last_stop }
@@ -18,6 +19,13 @@ const tell_discount = 0.3
 pub fn choose(view: View) -> Move uses nothing {
   claim view.floor.destination(view.rank, result) is not none
 
+  // A rider who knows the stop never gives up a certain seat.
+  claim every move: Move {
+    if knows_the_stop(view) and is_certain(view.floor, view.rank, move) {
+      is_certain(view.floor, view.rank, result)
+    }
+  }
+
   var rng = dice(view)
   odds = stop_odds(view)
   later = later_risks(view.floor.seats, odds[1..])
@@ -31,6 +39,13 @@ pub fn choose(view: View) -> Move uses nothing {
   }
 
   moves[risks.find_min_by(risk => risk) else panic("there's always a move")]
+}
+
+// A rider's own hints leave this beat as the only one on which the music can stop.
+spec fn knows_the_stop(view: View) -> Bool {
+  every beat in view.beat..11 {
+    (beat >= 3 and not view.hints.has(beat)) == (beat == view.beat)
+  }
 }
 
 // A rider's luck comes from their view too. The game's generator could be wound back to the stop
