@@ -20,6 +20,7 @@ None.
     in my place.
 12. Asking for advice changes nothing in the game: the same seed and moves give the same deals,
     tells, computer moves and dashes, whether or not anyone asks.
+13. A computer rider who knows the stop never gives up a certain seat, and I'm never advised to.
 
 ## Other rules
 - The rings carry only the animals, and not the riders.
@@ -44,6 +45,11 @@ None.
   It may give away a little about her hints.
 - Without `--people`, "Looking unworried" lists the rivals' tells about your possible stops. With it,
   that line lists everyone's tells for this beat and all later ones, even when one person is left.
+- A rider knows the stop when their own hints leave this beat as the only possible one, as they always
+  do on beat 10. Tells don't count. A move is certain if it gets them a seat, on any animal, whatever
+  legal moves the riders still to move on this beat make.
+- A computer rider makes the move that it judges least risky. But if it knows the stop, and that move
+  isn't certain while another is, it makes the first certain move in the menu's order.
 - A computer rider always makes the same move from the same position, hints and tells.
 - A seed fixes every round's stopping beat, however you play.
 - A game's lines fit in 79 columns. A longer list of riders continues on an indented line. The one

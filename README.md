@@ -43,6 +43,9 @@ costs no move, and you needn't follow it:
 
     In your place, a computer rider would step right to outer 1.
 
+When your hints say that the music will stop on this beat, and some move gets you a seat whatever the
+others do, the advice is such a move. Computer riders never give up a certain seat then, either.
+
 ## Playing with friends
 Give `--people` names of 1 to 8 letters. Their initials mark them on the board, so those have to
 differ. `--riders` counts everyone, and computer riders fill the other places. Each round begins with
@@ -102,9 +105,11 @@ other people.** Nor do the proofs rule out a crash or a hang.
 - The reveal waits for the music to stop. It has a line for each rider of that round, in the order
   for ties, which is worked out from the hints that they were dealt.
 
-**Advice**
-- It's a move that you're allowed to make, and is the one that a computer rider would choose in your
-  place, as the round stands.
+**Computer riders and advice**
+- If a computer rider's own hints leave this beat as the only possible stop, and some move gets it a
+  seat whatever legal moves the riders after it make, then it makes such a move.
+- Advice is a move that you're allowed to make, and is the one that a computer rider would choose in
+  your place, as the round stands. So it keeps a certain seat in the same way.
 - Asking is never taken for a move. That the game plays the move that you do type is only tested.
 
 ## What's only tested
@@ -124,6 +129,8 @@ other people.** Nor do the proofs rule out a crash or a hang.
   same however you play.
 - The menu's fewest steps, and which moves look unworried. Both are compared with
   [a model](src/futures.tests) that plays out everyone's moves for three beats.
+- That a computer rider drops its plan only to keep a certain seat, and then for the first certain
+  move in the menu.
 - How well computer riders play: they beat chasing the nearest seat, do better with hints, can be
   bluffed, and head for the shortest dash when they know that the stop is a beat or two away.
 - That a game ends, and doesn't crash. Some indexes, and the conditions that functions `require`,

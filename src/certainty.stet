@@ -25,3 +25,48 @@ spec fn played_out(floor: Floor, mover: Int, moves: [Move]) -> Floor? {
   if not (0 <= mover < floor.spots.size) or floor.destination(mover, move) is none { return none }
   played_out(floor.after(mover, move), mover + 1, moves[1..])
 }
+
+pub fn secures_a_seat(floor: Floor, rank: Size, move: Move) -> Bool {
+  claim result == is_certain(floor, rank, move)
+
+  is_always_seated(rank, floor.after(rank, move), rank + 1)
+}
+
+// Tries every way in which the riders from `mover` on can finish the beat, which is at most 4^5.
+fn is_always_seated(rank: Size, floor: Floor, mover: Size) -> Bool {
+  claim result == cannot_lose(rank, floor, mover)
+
+  if mover == floor.spots.size {
+    prove played_out(floor, mover, []) == floor
+    return dash.settle(floor).left_out != rank
+  }
+
+  for move in floor.legal_moves(mover) {
+    if not is_always_seated(rank, floor.after(mover, move), mover + 1) {
+      proof lost_after_one_move(rank, floor, mover, move)
+      return false
+    }
+  }
+
+  prove every moves: List<Move> {
+    if played_out(floor, mover, moves) is some(ending) { dash.settle(ending).left_out != rank }
+  } by {
+    prove floor.legal_moves(mover).has(moves[0])
+    prove cannot_lose(rank, floor.after(mover, moves[0]), mover + 1)
+    prove played_out(floor.after(mover, moves[0]), mover + 1, moves[1..])
+      == played_out(floor, mover, moves)
+  }
+
+  true
+}
+
+proof fn lost_after_one_move(rank: Size, floor: Floor, mover: Size, move: Move) {
+  require mover < floor.spots.size, floor.destination(mover, move) is not none
+  claim if cannot_lose(rank, floor, mover) {
+    cannot_lose(rank, floor.after(mover, move), mover + 1)
+  }
+
+  prove every rest: List<Move> {
+    played_out(floor, mover, [move] + rest) == played_out(floor.after(mover, move), mover + 1, rest)
+  }
+}

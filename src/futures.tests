@@ -1,6 +1,7 @@
-// Turns for tests to share, and a slow model of how near to a seat a rider can get from one.
+// Turns for tests to share, and slow models of what a rider can hope for or count on from one.
 import random
-import ./carousel { Ring, Spot }
+import ./carousel { Move, Ring, Spot }
+import ./dash
 import ./floor { Floor, scatter }
 import ./layouts { cast }
 
@@ -35,4 +36,17 @@ pub fn best_dashes(floor: Floor, rank: Size) -> List<Int> {
   }
 
   best
+}
+
+// The moves that win a rider a seat however the beat ends, in the menu's order.
+pub fn certain_moves(floor: Floor, rank: Size) -> List<Move> {
+  floor.legal_moves(rank).filter(move => {
+    var endings: List<Floor> = [floor.after(rank, move)]
+    for mover in rank + 1..floor.riders.size {
+      endings =
+        endings.flat_map(each => each.legal_moves(mover).map(next => each.after(mover, next)))
+    }
+
+    endings.all(ending => dash.settle(ending).dashes.any(won => won.rank == rank))
+  })
 }

@@ -5,7 +5,7 @@ import ./carousel { Move, Spot }
 import ./dash { Seating }
 import ./floor { Floor, Rider }
 import ./lineup { Lineup }
-import ./round { Round, View, first_stop, last_stop }
+import ./round { View, last_stop }
 import ./tell { Tell }
 
 const help: Str = embed "help.txt"
@@ -99,25 +99,8 @@ pub fn turn(view: View) -> List<Text> {
   lines + menu(view)
 }
 
-fn possible_stops(view: View) -> List<Int> {
-  claim every beat: Int {
-    result.has(beat) == (3 <= beat <= 10 and beat >= view.beat and not view.hints.has(beat))
-  }
-
-  from = max(view.beat, first_stop)
-  List
-    .filled_by(last_stop - from + 1, index => from + index)
-    .filter(beat => not view.hints.has(beat))
-}
-
-// The real stop is always among the possible stops that a rider is shown.
-pub proof fn the_stop_is_never_ruled_out(round: Round, rank: Size, stop: Int) {
-  require rank < round.floor.riders.size, round.stops_on(stop)
-  claim possible_stops(round.view(rank)).has(stop)
-}
-
 pub fn prospects(view: View) -> Text {
-  stops = possible_stops(view)
+  stops = view.possible_stops()
   if stops == [view.beat] { return "The music WILL stop on this beat." }
   now = if stops.has(view.beat) { "This beat is RISKY." } else { "This beat is safe." }
   "{now} Possible stops: {stops.map(beat => "{beat}").join(" ")}"
@@ -128,7 +111,7 @@ pub fn prospects(view: View) -> Text {
 // safe beats would give those away.
 fn unworried(view: View) -> Text? {
   recalled = if view.floor.riders[view.rank] is :you {
-    possible_stops(view)
+    view.possible_stops()
   } else {
     List.filled_by(last_stop - view.beat + 1, ahead => view.beat + ahead)
   }

@@ -3,7 +3,7 @@
 import fnv
 import random
 import ./carousel { Move, Seat, Spot, all_spots }
-import ./certainty { is_certain }
+import ./certainty { is_certain, secures_a_seat }
 import ./dash
 import ./floor { Floor, Rider }
 import ./round { View, first_stop, last_stop }
@@ -15,7 +15,7 @@ const recklessness = 0.3     // How often an imagined rider moves at random and 
 // this much less often on a beat with a tell. It's above 0 because a tell may be a bluff.
 const tell_discount = 0.3
 
-// Picks the move with the least chance of being left out, over every beat that may be the stop.
+// Makes the least risky move, unless the rider knows the stop and it would give up a certain seat.
 pub fn choose(view: View) -> Move uses nothing {
   claim view.floor.destination(view.rank, result) is not none
 
@@ -25,6 +25,20 @@ pub fn choose(view: View) -> Move uses nothing {
       is_certain(view.floor, view.rank, result)
     }
   }
+
+  // A move can look free of risk just because no imagined ending happened to lose.
+  planned = least_risky(view)
+  if view.possible_stops() != [view.beat] or secures_a_seat(view.floor, view.rank, planned) {
+    return planned
+  }
+
+  view.floor.legal_moves(view.rank).first_where(move => secures_a_seat(view.floor, view.rank, move))
+    else planned
+}
+
+// Picks the move with the least chance of being left out, over every beat that may be the stop.
+fn least_risky(view: View) -> Move {
+  claim view.floor.destination(view.rank, result) is not none
 
   var rng = dice(view)
   odds = stop_odds(view)

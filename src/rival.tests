@@ -1,5 +1,5 @@
 import ./floor { scatter }
-import ./futures { best_dashes, crowded_turns }
+import ./futures { best_dashes, certain_moves, crowded_turns }
 import ./layouts { cast, laid_out }
 import ./round { Round }
 import ./tell { Tell }
@@ -64,6 +64,38 @@ test "a rider who knows of a later stop heads for the shortest dash there can be
       expect bests.values().all(other => chosen[ahead] <= other[ahead])
     }
   }
+}
+
+test "a plan is only dropped for the menu's first certain move, and only if the stop is known" {
+  set_time_limit(120s)
+  var rng = random.new(1), dropped = 0, choices = 0
+  for _ in 0..1000 {
+    floor = scatter(cast[..rng.between(2, 6)], edit rng)
+    rank = Size(rng.below(floor.riders.size))
+    certain = certain_moves(floor, rank)
+    for view in [
+      View { floor, beat: 10, rank, hints: [3, 4, 5] },
+      View { floor, beat: 7, rank, hints: [8, 9, 10] },
+    ] {
+      planned = least_risky(view)
+      if certain.is_empty() or certain.has(planned) {
+        expect choose(view) == planned
+      } else {
+        expect choose(view) == certain[0]
+        dropped += 1
+        if certain.size > 1 { choices += 1 }
+      }
+    }
+
+    // The one possible stop is a later beat, or there are two and only a tell points to this one.
+    tells = [Tell { rider: floor.riders[(rank + 1) % floor.riders.size], beat: 10 }]
+    for hints in [[3, 8, 9], [3, 4, 9]] {
+      view = View { floor, beat: 8, rank, hints, tells }
+      expect choose(view) == least_risky(view)
+    }
+  }
+
+  expect dropped > 0 and choices > 0
 }
 
 test "tells don't change a rider's luck, but their own hints do" (tells: List<Tell>) {

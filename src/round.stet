@@ -90,6 +90,22 @@ pub proof fn view_keeps_secrets(a: Round, b: Round, rank: Size) {
   claim a.view(rank) == b.view(rank)
 }
 
+// The beats on which the music may still stop, going by this rider's hints.
+pub fn View.possible_stops(self) -> List<Int> {
+  claim every beat: Int {
+    result.has(beat) == (3 <= beat <= 10 and beat >= @beat and not @hints.has(beat))
+  }
+
+  from = max(@beat, first_stop)
+  List.filled_by(last_stop - from + 1, index => from + index).filter(beat => not @hints.has(beat))
+}
+
+// The real stop is always among a rider's possible stops.
+pub proof fn the_stop_is_never_ruled_out(round: Round, rank: Size, stop: Int) {
+  require rank < round.floor.riders.size, round.stops_on(stop)
+  claim round.view(rank).possible_stops().has(stop)
+}
+
 // Makes the next rider's move. After the last rider's, the music stops or the rings turn.
 pub fn Round.play(edit self, move: Move) {
   require @to_move is some(mover) and @floor.destination(mover, move) is not none
