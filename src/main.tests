@@ -1,5 +1,6 @@
 // These tests play whole games through the real main.
-import server/scenarios { run_command }
+import extra/tui
+import server/scenarios { HostProcess, becomes_true, run_command, start_command }
 import ./carousel { Move }
 import ./referee { referee }
 
@@ -301,6 +302,24 @@ test "advice is private while others ride, and the turn is then shown again" wit
     for ending in ["", "quit\nleft\n"] {
       expect first_screens("s\n\ns\n\na\nshow\n{ending}") == unadvised + screen
     }
+  })
+}
+
+// Types these lines, and waits for the output to end in this way.
+fn answer_with(game: HostProcess, lines: Str, ending: Str) {
+  game.type_text(lines)
+  expect becomes_true(1s, () => game.stdout().ends_with(ending))
+}
+
+test "a tall terminal has none of Mia's hints left when Tom is called" with scenarios {
+  with_tool(() => {
+    game = start_command("--riders 2 --seed 7 --people Mia,Tom", has_terminal: true)
+    game.resize(80, 120)
+    answer_with(game, "show\n\n", call_tom)
+
+    var pane = tui.Pane.new(80, 120, 0)
+    _ = pane.push(game.terminal_output().bytes)
+    expect pane.frame(0).text().trim() == call_tom.trim()
   })
 }
 
