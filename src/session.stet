@@ -101,7 +101,10 @@ fn wait_for_show(owner: Rider, edit prompter: Prompter) {
 }
 
 fn hide() {
-  claim Console.print.calls.size == 100
+  // There's an empty line for each row that the terminal has now, and never fewer than 100.
+  claim last Terminal.size(stream) returned size
+    and stream == :output
+    and Console.print.calls.size == if size is :ok(_, rows) and rows > 100 { rows } else { 100 }
   claim before Console.print(line) { line.is_empty() }
 
   for _ in 0..hiding_lines { Console.print("") }
