@@ -1,7 +1,9 @@
 # Notes
 
 ## Open questions about the spec
-None.
+- **Should a signal other than Ctrl-C hide a private screen?** The ticket has hiding go for every
+  screen, "however it ends, apart from Ctrl-C". Here that means any answer, quitting, or input that
+  ends or can't be read. Ctrl-\, Ctrl-Z and `kill` are taken to be like Ctrl-C, and hide nothing.
 
 ## Rules that must always hold
 1. An animal seats one rider, and nobody takes two animals.
@@ -21,6 +23,7 @@ None.
 12. Asking for advice changes nothing in the game: the same seed and moves give the same deals,
     tells, computer moves and dashes, whether or not anyone asks.
 13. A computer rider who knows the stop never gives up a certain seat, and I'm never advised to.
+14. Once my private screen is hidden, none of it is left on a terminal that tells its height.
 
 ## Other rules
 - The rings carry only the animals, and not the riders.
@@ -70,7 +73,7 @@ None.
 - The people as listed, then the computer riders, take the places of You, Ada, Bram and so on, so
   names never change a deal, a stop or a computer's move.
 - A round with two or more people begins with a private screen for each, as listed. Only `show` or `s`
-  opens one. It ends with 100 empty lines, even on quitting, or if the input ends or can't be read.
+  opens one. It ends by being hidden, even on quitting, or if the input ends or can't be read.
 - Such a round's turns leave out the possible stops. `peek` or `p` shows them on the mover's private
   screen, after the whisper, and costs no move.
 - In such a round, advice is the only line on the mover's private screen. Once that's hidden, the

@@ -57,11 +57,15 @@ The organist whispers to you: "It won't stop on beats 4, 6 and 7."
 Press Enter to hide this.
 ```
 
-Hiding prints 100 empty lines, so **people are trusted not to scroll back.** Everyone watches the
-turns, which leave out the possible stops. On yours, type `peek` to see your hints and possible stops
-in private, which costs no move. Advice comes on your private screen too, since it could give your
-hints away. Once only one person rides, all of that is printed openly. `quit` ends the game for
-everyone.
+Hiding prints 100 empty lines, or as many as the terminal has rows at that moment, if that's more. If
+the output isn't a terminal, as with `| tee`, or its height can't be learned, it prints 100, which may
+not clear a taller screen. Nothing is erased, so **people are trusted not to scroll back,** or to bring
+old lines back by making the window taller. Ctrl-C, like any other signal, hides nothing.
+
+Everyone watches the turns, which leave out the possible stops. On yours, type `peek` to see your hints
+and possible stops in private, which costs no move. Advice comes on your private screen too, since it
+could give your hints away. Once only one person rides, all of that is printed openly. `quit` ends the
+game for everyone.
 
 ## What's proved
 The proofs cover the rules, and what each message is worked out from. They don't cover its wording, or
@@ -99,9 +103,11 @@ other people.** Nor do the proofs rule out a crash or a hang.
 - While two or more people ride and the music plays, your hints are only looked up while your own
   private screen is open, and no other person's are looked up then. The turns that everyone watches
   are worked out with no hints.
-- A private screen opens only on the answer `show` or `s`. It's hidden by 100 empty lines before the
-  next screen, turn or move, even if someone types `quit`, or the input ends or can't be read. Ctrl-C
-  doesn't hide it. That its question names the right person is only tested.
+- A private screen opens only on the answer `show` or `s`. It's hidden before the next screen, turn
+  or move, even if someone types `quit`, or the input ends or can't be read. Ctrl-C doesn't hide it.
+  That its question names the right person is only tested.
+- Hiding asks for the height of the output's terminal, and prints that many empty lines, or 100 if
+  that's more or there's no answer. That those clear the screen is only tested.
 - The reveal waits for the music to stop. It has a line for each rider of that round, in the order
   for ties, which is worked out from the hints that they were dealt.
 

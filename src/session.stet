@@ -9,7 +9,7 @@ import ./narration
 import ./rival
 import ./round { Round, View }
 
-const hiding_lines = 100
+const min_hiding_lines = 100
 
 // Someone typed "quit", or the input ended.
 pub type Quit {}
@@ -107,7 +107,8 @@ fn hide() {
     and Console.print.calls.size == if size is :ok(_, rows) and rows > 100 { rows } else { 100 }
   claim before Console.print(line) { line.is_empty() }
 
-  for _ in 0..hiding_lines { Console.print("") }
+  height = if Terminal.size(:output) is :ok(_, rows) { rows } else { 0 }
+  for _ in 0..max(height, min_hiding_lines) { Console.print("") }
 }
 
 fn play_music(edit round: Round, people: [Rider], edit prompter: Prompter) {
