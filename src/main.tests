@@ -49,6 +49,8 @@ const certain_rival: Str = embed "golden/certain_rival.txt"
 const certain_in_private: Str = embed "golden/certain_in_private.txt"
 const certain_crossing: Str = embed "golden/certain_crossing.txt"
 const certain_already: Str = embed "golden/certain_already.txt"
+const tie_of_three: Str = embed "golden/tie_of_three.txt"
+const tie_of_four: Str = embed "golden/tie_of_four.txt"
 
 test "a game alone ends with the reveal, and has no peek" with scenarios {
   worded("--riders 2 --seed 1", "peek\nright\nleft\nleft\n", alone)
@@ -125,6 +127,14 @@ test "a computer rider crosses to a certain seat" with scenarios {
 test "advice that's already certain stands, though it's last in the menu" with scenarios {
   input = "right\ncross\nblock\nout\nleft\nleft\nright\nright\nadvice\nright\nquit\n"
   worded("--riders 3 --seed 8", input, certain_already)
+}
+
+test "a tie's losers are named in order, though the first of them goes out" with scenarios {
+  worded("--riders 6 --seed 1", "right\nleft\nleft\nquit\n", tie_of_three)
+}
+
+test "a tie's losers are named in order, though a later one is seated sooner" with scenarios {
+  worded("--riders 4 --seed 250", "right\nleft\nleft\nright\nright\ncross\nquit\n", tie_of_four)
 }
 
 test "a whole game keeps the rules" with scenarios {
