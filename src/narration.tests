@@ -1,4 +1,6 @@
+import random
 import ./carousel { Place, Ring }
+import ./floor { scatter }
 import ./layouts { cast, laid_out }
 
 const mia = Rider.person("Mia")
@@ -103,6 +105,24 @@ test "a tie among many riders is continued on the next line" {
   lines = scramble(crowd, 5, dash.settle(crowd))
   expect lines.all(line => line.size < 80)
   expect lines.join("\n").contains("a tie with Ada, Bram, Cleo, Dev\n    and Esme.\n")
+}
+
+test "the riders in any tie are named in the order that's shown above the dash" (seed: u64) {
+  // The riders crowd together, so that most dashes have a tie among several.
+  var rng = random.new(seed), riders = copy cast[..rng.between(3, 6)]
+  rng.shuffle(edit riders)
+  spots = List.filled_by(riders.size, _ => Spot.on(Ring.all[rng.below(2)], rng.between(2, 4)))
+  floor = Floor.new(riders, spots, scatter(riders, edit rng).seats)
+
+  text = scramble(floor, 5, dash.settle(floor)).join("\n").replace("\n    ", " ")
+  (_, some(told)) = text.cut_text("Order for moves and ties: ") else panic("no order")
+  lines = told.replace("you", "You").lines().map(line => names_in(line))
+  for named in lines[1..] { expect named == lines[0].filter(name => named.has(name)) }
+}
+
+fn names_in(line: Str) -> List<Text> {
+  words = line.words().map(word => "{word.trim_chars(",").trim_chars(".")}")
+  words.filter(word => cast.any(rider => rider.title() == word))
 }
 
 test "people are called by their names" {

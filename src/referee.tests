@@ -274,10 +274,8 @@ fn check_dash(edit game: Transcript, account: Account) -> Text {
     (told, tie) = line.cut_text(", winning a tie with ")
     expect told.trim_suffix(".") == "  {action} the {won.animal}"
     named = words_of((tie else "").replace("you", "You")).filter(word => word != "and")
-    level = account.dashes().filter(
-      dash => on_foot.has(dash.name) and dash.animal == won.animal and dash.steps == won.steps
-    )
-    expect named.sorted() == level.map(dash => dash.name).sorted()
+    level = account.dashes().filter(dash => dash.animal == won.animal and dash.steps == won.steps)
+    expect named == on_foot.filter(name => level.any(dash => dash.name == name))
   }
 
   [loser] = on_foot else panic("not exactly one rider is left")
