@@ -24,6 +24,7 @@
     tells, computer moves and dashes, whether or not anyone asks.
 13. A computer rider who knows the stop never gives up a certain seat, and I'm never advised to.
 14. Once my private screen is hidden, none of it is left on a terminal that tells its height.
+15. The riders who lost a tie are named in the order for ties.
 
 ## Other rules
 - The rings carry only the animals, and not the riders.

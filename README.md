@@ -123,6 +123,7 @@ other people.** Nor do the proofs rule out a crash or a hang.
   text, for one to six people. It checks each move, board, order, dash and private screen, the whisper
   against the possible stops and the reveal, every row of the menu, the winner, and that advice is a
   legal move.
+- That the riders who lost a tie are named in the order for ties.
 - That a rival is said to notice you exactly when your tells changed its move.
 - That the same seed and moves give the same game whether or not anyone asks for advice, and that
   people who take computer riders' places are advised to make just the moves that those riders made.

@@ -196,11 +196,12 @@ pub fn scramble(floor: Floor, beat: Int, seating: Seating) -> List<Text> {
   lines
 }
 
-// Names the riders still on foot who were just as close to the animal that dash `at` won.
+// Names the riders still on foot who were just as close to the animal that dash `at` won, in the
+// order for ties.
 fn tie(floor: Floor, seating: Seating, at: Size) -> Text {
   won = seating.dashes[at]
   on_foot = seating.dashes[at + 1..].map(later => later.rank) + [seating.left_out]
-  level = on_foot.filter(rank => floor.steps(rank, won.seat) == won.steps)
+  level = on_foot.filter(rank => floor.steps(rank, won.seat) == won.steps).sorted()
   names =
     level.map(rank => if floor.riders[rank] is :you { "you" } else { floor.riders[rank].title() })
   if names.is_empty() { "" } else { ", winning a tie with {listed(names)}" }
