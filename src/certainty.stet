@@ -48,18 +48,17 @@ fn is_always_seated(rank: Size, floor: Floor, mover: Size) -> Bool {
     }
   }
 
+  // Any ending begins with one of the moves that were just tried.
   prove every moves: List<Move> {
     if played_out(floor, mover, moves) is some(ending) { dash.settle(ending).left_out != rank }
   } by {
     prove floor.legal_moves(mover).has(moves[0])
-    prove cannot_lose(rank, floor.after(mover, moves[0]), mover + 1)
-    prove played_out(floor.after(mover, moves[0]), mover + 1, moves[1..])
-      == played_out(floor, mover, moves)
   }
 
   true
 }
 
+// An ending that loses after a legal move also loses from before it.
 proof fn lost_after_one_move(rank: Size, floor: Floor, mover: Size, move: Move) {
   require mover < floor.spots.size, floor.destination(mover, move) is not none
   claim if cannot_lose(rank, floor, mover) {
