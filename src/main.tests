@@ -2,9 +2,10 @@
 import extra/tui
 import server/scenarios { HostProcess, becomes_true, run_command, start_command }
 import ./carousel { Move }
+import ./golden { check_golden }
 import ./referee { referee }
 
-fn with_tool(scene: fn()) { scenarios.run(main, autostart: false, scene) }
+pub fn with_tool(scene: fn()) { scenarios.run(main, autostart: false, scene) }
 
 // Only the replay line, which comes last, may pass 79 columns.
 fn fits_the_screen(output: Str) -> Bool {
@@ -24,117 +25,70 @@ fn refereed(riders: Int, seed: u64, lines: [Text], people: [Text] = ["You"]) {
 
 const hidden = "\n".repeat(100)
 
-// Plays a game whose exact wording the owner gave.
-fn worded(options: Str, input: Str, expected: Str) {
-  with_tool(() => {
-    game = run_command(options, input: input)
-    expect (game.exit_code, game.stderr) == (0, "")
-    expect game.stdout == expected.replace("[100 empty lines]\n", hidden)
-  })
-}
-
-const alone: Str = embed "golden/alone.txt"
-const six_people: Str = embed "golden/six_people.txt"
-const two_people: Str = embed "golden/two_people.txt"
-const last_person: Str = embed "golden/last_person.txt"
-const taken_initials: Str = embed "golden/taken_initials.txt"
-const advice_repeated: Str = embed "golden/advice_repeated.txt"
-const advice_ignored: Str = embed "golden/advice_ignored.txt"
-const advice_at_a_gap: Str = embed "golden/advice_at_a_gap.txt"
-const advice_between_rounds: Str = embed "golden/advice_between_rounds.txt"
-const advice_for_last_person: Str = embed "golden/advice_for_last_person.txt"
-const long_replay: Str = embed "golden/long_replay.txt"
-const certain_advice: Str = embed "golden/certain_advice.txt"
-const certain_rival: Str = embed "golden/certain_rival.txt"
-const certain_in_private: Str = embed "golden/certain_in_private.txt"
-const certain_crossing: Str = embed "golden/certain_crossing.txt"
-const certain_already: Str = embed "golden/certain_already.txt"
-const tie_of_three: Str = embed "golden/tie_of_three.txt"
-const tie_of_four: Str = embed "golden/tie_of_four.txt"
-
-test "a game alone ends with the reveal, and has no peek" with scenarios {
-  worded("--riders 2 --seed 1", "peek\nright\nleft\nleft\n", alone)
-}
+test "a game alone ends with the reveal, and has no peek" with scenarios { check_golden("alone") }
 
 test "six people make six riders, and the end of the input hides a screen" with scenarios {
-  worded("--seed 11 --people Mia,Tom,Zoe,Raj,Kim,Li", "show\n\nshow\n", six_people)
+  check_golden("six_people")
 }
 
-test "two people play a round, and one of them peeks" with scenarios {
-  input = "show\n\n\nshow\n\nright\nleft\nleft\npeek\nshow\n\nleft\nleft\ncross\n"
-  worded("--riders 2 --seed 7 --people Mia,Tom", input, two_people)
-}
+test "two people play a round, and one of them peeks" with scenarios { check_golden("two_people") }
 
 test "a rival notices each person, and the last person's hints are printed openly" with scenarios {
-  input = "show\n\nshow\n\nleft\nright\nright\nright\nleft\nleft\n\nright\nright\nleft\n"
-  worded("--riders 3 --seed 70 --people mia,Tom", input, last_person)
+  check_golden("last_person")
 }
 
 test "people take the computer riders' initials, and one quits for everyone" with scenarios {
-  input = "show\n\nshow\n\nleft\nright\ncross\nquit\n"
-  worded("--riders 6 --seed 3 --people Ann,Bob", input, taken_initials)
+  check_golden("taken_initials")
 }
 
 test "advice can be asked for again, in any case and with spaces" with scenarios {
-  worded("--riders 5 --seed 7", "advice\ncross\na\n ADVICE \nright\nquit\n", advice_repeated)
+  check_golden("advice_repeated")
 }
 
-test "advice needn't be followed" with scenarios {
-  worded("--riders 2 --seed 0", "a\nblock\na\nin\na\nblock\na\nin\n", advice_ignored)
-}
+test "advice needn't be followed" with scenarios { check_golden("advice_ignored") }
 
 test "advice is given on the way to a gap, at it and in it" with scenarios {
-  worded("--riders 2 --seed 50", "advice\nright\nadvice\nblock\nadvice\nin\n", advice_at_a_gap)
+  check_golden("advice_at_a_gap")
 }
 
 test "advice between rounds just starts the next one" with scenarios {
-  input = "a\nright\na\nright\na\nblock\na\nin\nadvice\n"
-  worded("--riders 3 --seed 26", input, advice_between_rounds)
+  check_golden("advice_between_rounds")
 }
 
 test "the last person's advice is printed openly" with scenarios {
-  together = "show\n\nshow\n\nright\nright\nright\ncross\nright\nleft\n"
-  input = "{together}\nadvice\nblock\nadvice\nout\nadvice\nleft\n"
-  worded("--riders 3 --seed 76 --people Mia,Tom", input, advice_for_last_person)
+  check_golden("advice_for_last_person")
 }
 
 test "four ordinary names don't split the replay line" with scenarios {
-  options = "--riders 6 --seed 123456789 --people Caroline,Benjamin,Fiorella,Geoffrey"
-  worded(options, "quit\n", long_replay)
+  check_golden("long_replay")
 }
 
 test "advice keeps a certain seat, when the hints rule out every later beat" with scenarios {
-  input = "left\nleft\nblock\nout\nleft\nright\nright\nadvice\nleft\nquit\n"
-  worded("--riders 5 --seed 418", input, certain_advice)
+  check_golden("certain_advice")
 }
 
 test "a computer rider keeps a certain seat on the last beat" with scenarios {
-  worded("--riders 5 --seed 1", "left\n".repeat(10) + "quit\n", certain_rival)
+  check_golden("certain_rival")
 }
 
 test "private advice keeps a certain seat that's two steps away" with scenarios {
-  opening = "show\n\nshow\n\nright\nright\nblock\nright\nright\nout\ncross\ncross\n"
-  ending = "cross\ncross\nright\n" + "advice\nshow\n\nright\n".repeat(2) + "quit\n"
-  input = opening + "right\n".repeat(7) + ending
-  worded("--riders 3 --seed 138 --people Mia,Tom", input, certain_in_private)
+  check_golden("certain_in_private")
 }
 
 test "a computer rider crosses to a certain seat" with scenarios {
-  input = "right\ncross\nleft\nleft\nleft\nblock\nin\ncross\nright\nleft\nquit\n"
-  worded("--riders 5 --seed 118", input, certain_crossing)
+  check_golden("certain_crossing")
 }
 
 test "advice that's already certain stands, though it's last in the menu" with scenarios {
-  input = "right\ncross\nblock\nout\nleft\nleft\nright\nright\nadvice\nright\nquit\n"
-  worded("--riders 3 --seed 8", input, certain_already)
+  check_golden("certain_already")
 }
 
 test "a tie's losers are named in order, though the first of them goes out" with scenarios {
-  worded("--riders 6 --seed 1", "right\nleft\nleft\nquit\n", tie_of_three)
+  check_golden("tie_of_three")
 }
 
 test "a tie's losers are named in order, though a later one is seated sooner" with scenarios {
-  worded("--riders 4 --seed 250", "right\nleft\nleft\nright\nright\ncross\nquit\n", tie_of_four)
+  check_golden("tie_of_four")
 }
 
 test "a whole game keeps the rules" with scenarios {

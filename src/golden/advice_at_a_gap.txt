@@ -1,3 +1,4 @@
+$ --riders 2 --seed 50
 MUSICAL CAROUSEL SEATS
 
 There's one animal too few. Get a seat each time the music stops, and be the
@@ -43,8 +44,10 @@ This beat is safe. Possible stops: 3 4 5 8 9
   left   outer 1     4        2        2      you get the Camel
   right  outer 3     6        2        0      NO SEAT
 Your move? (left, right, advice, help, quit)
+> advice
 In your place, a computer rider would step right to outer 3.
 Your move? (left, right, advice, help, quit)
+> right
 You step right to outer 3.
 
 --- Beat 2 ---
@@ -67,8 +70,10 @@ This beat is safe. Possible stops: 3 4 5 8 9
   cross  inner 3     2        0        2      you get the Camel
   block  gap 3       3        1        3      you get the Camel
 Your move? (left, right, cross, block, advice, help, quit)
+> advice
 In your place, a computer rider would cross to inner 3.
 Your move? (left, right, cross, block, advice, help, quit)
+> block
 You block gap 3.
 Ada steps right to inner 6.
 
@@ -92,8 +97,10 @@ Looking unworried: Ada about 5
   in     inner 3     1        3        3      NO SEAT
   out    outer 3     2        4        4      NO SEAT
 Your move? (in, out, advice, help, quit)
+> advice
 In your place, a computer rider would step in to inner 3.
 Your move? (in, out, advice, help, quit)
+> in
 You step in to inner 3.
 
 *** The music stops on beat 3! ***

@@ -1,3 +1,4 @@
+$ --riders 3 --seed 26
 MUSICAL CAROUSEL SEATS
 
 There's one animal too few. Get a seat each time the music stops, and be the
@@ -44,8 +45,10 @@ This beat is safe. Possible stops: 3 4 5 6 7
   left   inner 12    1        2        1      you get the Camel
   right  inner 2     1        2        1      you get the Camel
 Your move? (left, right, advice, help, quit)
+> a
 In your place, a computer rider would step left to inner 12.
 Your move? (left, right, advice, help, quit)
+> right
 You step right to inner 2.
 
 --- Beat 2 ---
@@ -67,8 +70,10 @@ This beat is safe. Possible stops: 3 4 5 6 7
   left   inner 1     4        3        1      NO SEAT
   right  inner 3     2        1        1      you get the Camel
 Your move? (left, right, advice, help, quit)
+> a
 In your place, a computer rider would step left to inner 1.
 Your move? (left, right, advice, help, quit)
+> right
 You step right to inner 3.
 Ada steps left to inner 1, looking unworried about beat 3.
 
@@ -93,8 +98,10 @@ Looking unworried: Ada about 3
   cross  outer 3     1        2        0      you get the Camel
   block  gap 3       2        3        0      you get the Camel
 Your move? (left, right, cross, block, advice, help, quit)
+> a
 In your place, a computer rider would step right to inner 4.
 Your move? (left, right, cross, block, advice, help, quit)
+> block
 You block gap 3, looking unworried about beat 4.
 Ada steps left to inner 12.
 Bram steps left to outer 5.
@@ -120,8 +127,10 @@ Looking unworried: Ada about 5
   in     inner 3     3        1        1      NO SEAT
   out    outer 3     3        0        2      NO SEAT
 Your move? (in, out, advice, help, quit)
+> a
 In your place, a computer rider would step out to outer 3.
 Your move? (in, out, advice, help, quit)
+> in
 You step in to inner 3.
 
 *** The music stops on beat 4! ***
@@ -144,6 +153,7 @@ You are left without a seat, and out of the game.
   You knew that beats 8, 9 and 10 were safe.
 
 Press Enter to watch round 2, or type quit.
+> advice
 
 === Round 2: 2 riders, 1 animal ===
 

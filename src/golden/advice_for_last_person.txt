@@ -1,3 +1,4 @@
+$ --riders 3 --seed 76 --people Mia,Tom
 MUSICAL CAROUSEL SEATS
 
 There's one animal too few. Get a seat each time the music stops, and be the
@@ -25,12 +26,16 @@ SHARING    The board shows each rider's initial. Look away from other people's
 
 === Round 1: 3 riders, 2 animals ===
 Everyone but Mia, look away. Mia, type show.
+> show
 The organist whispers to you: "It won't stop on beats 4, 7 and 9."
 Press Enter to hide this.
+>
 [100 empty lines]
 Everyone but Tom, look away. Tom, type show.
+> show
 The organist whispers to you: "It won't stop on beats 8, 9 and 10."
 Press Enter to hide this.
+>
 [100 empty lines]
 
 --- Beat 1 ---
@@ -50,6 +55,7 @@ Order for moves and ties: Mia, Ada, Tom
   left   outer 4     0        1        2      you get the Horse
   right  outer 6     2        1        0      you get the Horse
 Mia, your move? (left, right, peek, advice, help, quit)
+> right
 Mia steps right to outer 6.
 Ada blocks gap 6.
 
@@ -68,6 +74,7 @@ Order for moves and ties: Mia, Ada, Tom
   left   outer 6     2        1        0      NO SEAT
   right  outer 8     4        1        0      NO SEAT
 Tom, your move? (left, right, peek, advice, help, quit)
+> right
 Tom steps right to outer 8.
 
 --- Beat 2 ---
@@ -88,6 +95,7 @@ Order for moves and ties: Ada, Tom, Mia
   left   outer 7     1        0        1      NO SEAT
   right  outer 9     2        0        1      you get the Camel
 Tom, your move? (left, right, peek, advice, help, quit)
+> right
 Tom steps right to outer 9.
 
          1     2     3     4     5     6     7     8     9     10    11    12
@@ -107,6 +115,7 @@ Order for moves and ties: Ada, Tom, Mia
   cross  inner 6     1        2        2      NO SEAT
   block  gap 6       1        2        3      NO SEAT
 Mia, your move? (left, right, cross, block, peek, advice, help, quit)
+> cross
 Mia crosses to inner 6, looking unworried about beat 3.
 
 --- Beat 3 ---
@@ -129,6 +138,7 @@ Looking unworried: Mia about 3
   cross  inner 9     2        1        2      you get the Camel
   block  gap 9       2        1        2      you get the Horse
 Tom, your move? (left, right, cross, block, peek, advice, help, quit)
+> right
 Tom steps right to outer 10.
 
          1     2     3     4     5     6     7     8     9     10    11    12
@@ -149,6 +159,7 @@ Looking unworried: Mia about 3
   cross  outer 6     2        3        0      you get the Camel
   block  gap 6       3        4        0      you get the Camel
 Mia, your move? (left, right, cross, block, peek, advice, help, quit)
+> left
 Mia steps left to inner 5.
 Ada steps right to outer 7.
 
@@ -172,6 +183,7 @@ Mia is left without a seat, and out of the game.
   Ada knew that beats 4, 5 and 9 were safe.
 
 Press Enter to play round 2, or type quit.
+>
 
 === Round 2: 2 riders, 1 animal ===
 The organist whispers to you: "It won't stop on beats 4, 6 and 10."
@@ -196,8 +208,10 @@ This beat is safe. Possible stops: 3 5 7 8 9
   cross  outer 9     5        2        1      you get the Camel
   block  gap 9       6        3        0      NO SEAT
 Tom, your move? (left, right, cross, block, advice, help, quit)
+> advice
 In your place, a computer rider would block gap 9.
 Tom, your move? (left, right, cross, block, advice, help, quit)
+> block
 Tom blocks gap 9.
 Ada steps left to outer 10.
 
@@ -220,8 +234,10 @@ This beat is safe. Possible stops: 3 5 7 8 9
   in     inner 9     4        1        0      NO SEAT
   out    outer 9     3        0        1      NO SEAT
 Tom, your move? (in, out, advice, help, quit)
+> advice
 In your place, a computer rider would step out to outer 9.
 Tom, your move? (in, out, advice, help, quit)
+> out
 Tom steps out to outer 9.
 
 --- Beat 3 ---
@@ -244,8 +260,10 @@ This beat is RISKY. Possible stops: 3 5 7 8 9
   cross  inner 9     2        1        2      NO SEAT
   block  gap 9       2        1        2      NO SEAT
 Tom, your move? (left, right, cross, block, advice, help, quit)
+> advice
 In your place, a computer rider would step left to outer 8.
 Tom, your move? (left, right, cross, block, advice, help, quit)
+> left
 Tom steps left to outer 8, looking unworried about beat 5.
 Ada steps left to outer 8, looking unworried about beat 5.
 

@@ -1,3 +1,4 @@
+$ --riders 2 --seed 0
 MUSICAL CAROUSEL SEATS
 
 There's one animal too few. Get a seat each time the music stops, and be the
@@ -44,8 +45,10 @@ This beat is safe. Possible stops: 3 5 6 8 9
   cross  inner 9     0        2        4      you get the Camel
   block  gap 9       1        3        5      you get the Camel
 Your move? (left, right, cross, block, advice, help, quit)
+> a
 In your place, a computer rider would cross to inner 9.
 Your move? (left, right, cross, block, advice, help, quit)
+> block
 You block gap 9.
 Ada crosses to outer 3.
 
@@ -68,8 +71,10 @@ This beat is safe. Possible stops: 3 5 6 8 9
   in     inner 9     3        5        1      you get the Camel
   out    outer 9     4        6        2      NO SEAT
 Your move? (in, out, advice, help, quit)
+> a
 In your place, a computer rider would step out to outer 9.
 Your move? (in, out, advice, help, quit)
+> in
 You step in to inner 9.
 
 --- Beat 3 ---
@@ -92,8 +97,10 @@ This beat is RISKY. Possible stops: 3 5 6 8 9
   cross  outer 9     7        3        0      NO SEAT
   block  gap 9       7        3        0      NO SEAT
 Your move? (left, right, cross, block, advice, help, quit)
+> a
 In your place, a computer rider would block gap 9.
 Your move? (left, right, cross, block, advice, help, quit)
+> block
 You block gap 9, looking unworried about beat 4.
 Ada steps in to inner 3.
 
@@ -116,8 +123,10 @@ This beat is safe. Possible stops: 5 6 8 9
   in     inner 9     3        1        1      you get the Camel
   out    outer 9     4        0        2      NO SEAT
 Your move? (in, out, advice, help, quit)
+> a
 In your place, a computer rider would step out to outer 9.
 Your move? (in, out, advice, help, quit)
+> in
 You step in to inner 9.
 
 --- Beat 5 ---

@@ -1,3 +1,4 @@
+$ --riders 5 --seed 7
 MUSICAL CAROUSEL SEATS
 
 There's one animal too few. Get a seat each time the music stops, and be the
@@ -44,8 +45,10 @@ This beat is safe. Possible stops: 3 7 8 9 10
   cross  inner 12    1        0        0      you get the Lion
   block  gap 12      1        1        0      you get the Lion
 Your move? (left, right, cross, block, advice, help, quit)
+> advice
 In your place, a computer rider would block gap 12.
 Your move? (left, right, cross, block, advice, help, quit)
+> cross
 You cross to inner 12.
 Dev steps right to inner 12.
 Bram steps left to outer 2.
@@ -74,10 +77,13 @@ This beat is safe. Possible stops: 3 7 8 9 10
   left   inner 11    2        2        1      NO SEAT
   right  inner 1     0        2        1      you get the Horse
 Your move? (left, right, advice, help, quit)
+> a
 In your place, a computer rider would step left to inner 11.
 Your move? (left, right, advice, help, quit)
+>  ADVICE 
 In your place, a computer rider would step left to inner 11.
 Your move? (left, right, advice, help, quit)
+> right
 You step right to inner 1.
 
 --- Beat 3 ---
@@ -101,5 +107,6 @@ This beat is RISKY. Possible stops: 3 7 8 9 10
   left   inner 12    2        1        0      you get the Swan
   right  inner 2     2        3        0      you get the Horse
 Your move? (left, right, advice, help, quit)
+> quit
 You step off the carousel.
 To ride this one again: --riders 5 --seed 7

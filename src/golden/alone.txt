@@ -1,3 +1,4 @@
+$ --riders 2 --seed 1
 MUSICAL CAROUSEL SEATS
 
 There's one animal too few. Get a seat each time the music stops, and be the
@@ -42,8 +43,10 @@ This beat is safe. Possible stops: 3 4 5 7 9
   left   outer 6     3        4        3      NO SEAT
   right  outer 8     1        2        3      you get the Camel
 Your move? (left, right, advice, help, quit)
+> peek
 That isn't a move, and you can't stand still.
 Your move? (left, right, advice, help, quit)
+> right
 You step right to outer 8.
 Ada steps right to inner 9.
 
@@ -66,6 +69,7 @@ This beat is safe. Possible stops: 3 4 5 7 9
   left   outer 7     4        5        2      NO SEAT
   right  outer 9     2        3        4      you get the Camel
 Your move? (left, right, advice, help, quit)
+> left
 You step left to outer 7, looking unworried about beat 3.
 
 --- Beat 3 ---
@@ -86,6 +90,7 @@ This beat is RISKY. Possible stops: 3 4 5 7 9
   left   outer 6     5        2        1      NO SEAT
   right  outer 8     5        4        1      NO SEAT
 Your move? (left, right, advice, help, quit)
+> left
 You step left to outer 6.
 Ada steps right to inner 11, looking unworried about beat 5.
 

@@ -1,3 +1,4 @@
+$ --riders 5 --seed 418
 MUSICAL CAROUSEL SEATS
 
 There's one animal too few. Get a seat each time the music stops, and be the
@@ -45,6 +46,7 @@ This beat is safe. Possible stops: 3 4 6 7 8
   left   inner 7     0        1        1      you get the Camel
   right  inner 9     1        0        0      you get the Lion
 Your move? (left, right, advice, help, quit)
+> left
 You step left to inner 7.
 Dev steps right to outer 6.
 
@@ -68,6 +70,7 @@ This beat is safe. Possible stops: 3 4 6 7 8
   left   inner 6     1        1        0      you get the Camel
   right  inner 8     2        2        0      you get the Camel
 Your move? (left, right, advice, help, quit)
+> left
 You step left to inner 6.
 Dev steps right to outer 7.
 Bram steps in to inner 3.
@@ -93,6 +96,7 @@ This beat is RISKY. Possible stops: 3 4 6 7 8
   cross  outer 6     1        1        0      you get the Swan
   block  gap 6       2        1        0      you get the Swan
 Your move? (left, right, cross, block, advice, help, quit)
+> block
 You block gap 6.
 Dev steps right to outer 8.
 Bram steps left to inner 2.
@@ -116,6 +120,7 @@ This beat is RISKY. Possible stops: 4 6 7 8
   in     inner 6     1        0        2      you get the Lion
   out    outer 6     2        1        2      you get the Lion
 Your move? (in, out, advice, help, quit)
+> out
 You step out to outer 6.
 Dev steps right to outer 9.
 Bram steps right to inner 3, looking unworried about beat 5.
@@ -147,6 +152,7 @@ Looking unworried: Cleo about 7
   cross  inner 6     1        3        0      you get the Camel
   block  gap 6       2        4        1      you get the Camel
 Your move? (left, right, cross, block, advice, help, quit)
+> left
 You step left to outer 5.
 
 --- Beat 6 ---
@@ -171,6 +177,7 @@ Looking unworried: Cleo about 7; Cleo about 8
   left   outer 4     2        0        0      NO SEAT
   right  outer 6     4        1        0      NO SEAT
 Your move? (left, right, advice, help, quit)
+> right
 You step right to outer 6.
 Dev crosses to outer 9, looking unworried about beat 7.
 
@@ -197,6 +204,7 @@ Looking unworried: Cleo and Dev about 7; Cleo about 8
   cross  inner 6     2        0        0      you get the Swan
   block  gap 6       3        0        0      you get the Swan
 Your move? (left, right, cross, block, advice, help, quit)
+> right
 You step right to outer 7.
 Dev steps left to outer 8.
 Bram steps right to outer 4.
@@ -221,8 +229,10 @@ Looking unworried: Cleo about 8
   left   outer 6     0        0        1      you get the Swan
   right  outer 8     2        0        0      you get the Swan
 Your move? (left, right, advice, help, quit)
+> advice
 In your place, a computer rider would step left to outer 6.
 Your move? (left, right, advice, help, quit)
+> left
 You step left to outer 6.
 Dev steps left to outer 7.
 Bram steps right to outer 5.
@@ -252,5 +262,6 @@ Dev is left without a seat, and out of the game.
   Cleo knew that beats 3, 5 and 7 were safe.
 
 Press Enter to play round 2, or type quit.
+> quit
 You step off the carousel.
 To ride this one again: --riders 5 --seed 418

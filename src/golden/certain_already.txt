@@ -1,3 +1,4 @@
+$ --riders 3 --seed 8
 MUSICAL CAROUSEL SEATS
 
 There's one animal too few. Get a seat each time the music stops, and be the
@@ -42,6 +43,7 @@ This beat is safe. Possible stops: 3 4 6 8 9
   left   outer 7     1        2        3      you get the Horse
   right  outer 9     1        0        1      you get the Horse
 Your move? (left, right, advice, help, quit)
+> right
 You step right to outer 9.
 Ada crosses to outer 12.
 Bram steps left to outer 5.
@@ -68,6 +70,7 @@ This beat is safe. Possible stops: 3 4 6 8 9
   cross  inner 9     0        2        4      you get the Camel
   block  gap 9       1        3        4      you get the Camel
 Your move? (left, right, cross, block, advice, help, quit)
+> cross
 You cross to inner 9, looking unworried about beat 4.
 
 --- Beat 3 ---
@@ -91,6 +94,7 @@ This beat is RISKY. Possible stops: 3 4 6 8 9
   cross  outer 9     3        4        2      NO SEAT
   block  gap 9       4        5        2      NO SEAT
 Your move? (left, right, cross, block, advice, help, quit)
+> block
 You block gap 9, looking unworried about beats 3 and 5.
 Ada steps right to outer 2.
 
@@ -112,6 +116,7 @@ This beat is RISKY. Possible stops: 4 6 8 9
   in     inner 9     6        2        0      NO SEAT
   out    outer 9     5        3        0      NO SEAT
 Your move? (in, out, advice, help, quit)
+> out
 You step out to outer 9.
 Ada steps right to outer 3.
 Bram steps left to outer 2, looking unworried about beat 6.
@@ -139,6 +144,7 @@ Looking unworried: Bram and Ada about 6
   cross  inner 9     3        1        0      you get the Camel
   block  gap 9       4        0        0      you get the Camel
 Your move? (left, right, cross, block, advice, help, quit)
+> left
 You step left to outer 8.
 
 --- Beat 6 ---
@@ -161,6 +167,7 @@ Looking unworried: Bram and Ada about 6
   left   outer 7     1        0        1      you get the Horse
   right  outer 9     1        0        1      you get the Camel
 Your move? (left, right, advice, help, quit)
+> left
 You step left to outer 7.
 Ada steps left to inner 2.
 
@@ -182,6 +189,7 @@ This beat is safe. Possible stops: 8 9
   left   outer 6     2        3        0      you get the Horse
   right  outer 8     0        1        1      you get the Horse
 Your move? (left, right, advice, help, quit)
+> right
 You step right to outer 8.
 Ada steps left to inner 1.
 Bram blocks gap 12, looking unworried about beats 7 and 8.
@@ -207,6 +215,7 @@ Looking unworried: Bram about 8
   left   outer 7     3        1        1      NO SEAT
   right  outer 9     1        2        0      you get the Horse
 Your move? (left, right, advice, help, quit)
+> right
 You step right to outer 9.
 
 --- Beat 9 ---
@@ -230,8 +239,10 @@ The music WILL stop on this beat.
   cross  inner 9     3        1      you get the Camel
   block  gap 9       4        0      you get the Camel
 Your move? (left, right, cross, block, advice, help, quit)
+> advice
 In your place, a computer rider would block gap 9.
 Your move? (left, right, cross, block, advice, help, quit)
+> right
 You step right to outer 10.
 Ada steps right to inner 1, looking unworried about beat 10.
 
@@ -255,5 +266,6 @@ Ada is left without a seat, and out of the game.
   Ada knew that beats 4, 8 and 10 were safe.
 
 Press Enter to play round 2, or type quit.
+> quit
 You step off the carousel.
 To ride this one again: --riders 3 --seed 8

@@ -1,3 +1,4 @@
+$ --riders 5 --seed 118
 MUSICAL CAROUSEL SEATS
 
 There's one animal too few. Get a seat each time the music stops, and be the
@@ -46,6 +47,7 @@ This beat is safe. Possible stops: 3 6 8 9 10
   left   outer 10    2        2        1      you get the Camel
   right  outer 12    2        0        2      you get the Lion
 Your move? (left, right, advice, help, quit)
+> right
 You step right to outer 12.
 
 --- Beat 2 ---
@@ -71,6 +73,7 @@ This beat is safe. Possible stops: 3 6 8 9 10
   cross  inner 12    0        2        2      you get the Camel
   block  gap 12      1        3        2      you get the Camel
 Your move? (left, right, cross, block, advice, help, quit)
+> cross
 You cross to inner 12, looking unworried about beat 4.
 Cleo steps right to outer 3.
 
@@ -96,6 +99,7 @@ This beat is RISKY. Possible stops: 3 6 8 9 10
   cross  outer 12    4        2        0      NO SEAT
   block  gap 12      4        3        0      NO SEAT
 Your move? (left, right, cross, block, advice, help, quit)
+> left
 You step left to inner 11.
 Cleo crosses to inner 3, looking unworried about beat 5.
 Bram steps right to outer 7.
@@ -119,6 +123,7 @@ This beat is safe. Possible stops: 6 8 9 10
   left   inner 10    2        0        0      you get the Lion
   right  inner 12    4        1        0      NO SEAT
 Your move? (left, right, advice, help, quit)
+> left
 You step left to inner 10.
 Cleo notices how calm you look, and changes course.
 Cleo crosses to outer 3, looking unworried about beat 4.
@@ -143,6 +148,7 @@ This beat is safe. Possible stops: 6 8 9 10
   left   inner 9     0        2        3      you get the Camel
   right  inner 11    1        0        2      you get the Lion
 Your move? (left, right, advice, help, quit)
+> left
 You step left to inner 9, looking unworried about beat 6.
 Cleo steps left to outer 2.
 Bram steps right to outer 9.
@@ -175,6 +181,7 @@ Looking unworried: Bram about 8
   cross  outer 9     3        4        1      NO SEAT
   block  gap 9       4        5        1      NO SEAT
 Your move? (left, right, cross, block, advice, help, quit)
+> block
 You block gap 9, looking unworried about beat 7.
 
 --- Beat 7 ---
@@ -199,6 +206,7 @@ Looking unworried: Bram and Dev about 8
   in     inner 9     5        1        0      you get the Camel
   out    outer 9     5        2        0      NO SEAT
 Your move? (in, out, advice, help, quit)
+> in
 You step in to inner 9.
 Cleo steps right to outer 2.
 
@@ -225,6 +233,7 @@ Looking unworried: Bram and Dev about 8
   cross  outer 9     3        0        0      you get the Lion
   block  gap 9       3        0        0      you get the Lion
 Your move? (left, right, cross, block, advice, help, quit)
+> cross
 You cross to outer 9.
 Cleo steps left to outer 1.
 Bram blocks gap 9.
@@ -248,6 +257,7 @@ This beat is RISKY. Possible stops: 9 10
   left   outer 8     1        0      you get the Swan
   right  outer 10    2        0      you get the Swan
 Your move? (left, right, advice, help, quit)
+> right
 You step right to outer 10.
 Cleo steps left to outer 12.
 Bram steps in to inner 9.
@@ -271,6 +281,7 @@ The music WILL stop on this beat.
   left   outer 9     0      you get the Swan
   right  outer 11    2      NO SEAT
 Your move? (left, right, advice, help, quit)
+> left
 You step left to outer 9.
 Cleo crosses to inner 12.
 Bram crosses to outer 9.
@@ -301,5 +312,6 @@ Ada is left without a seat, and out of the game.
   Ada knew that beats 4, 5 and 8 were safe.
 
 Press Enter to play round 2, or type quit.
+> quit
 You step off the carousel.
 To ride this one again: --riders 5 --seed 118

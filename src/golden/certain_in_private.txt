@@ -1,3 +1,4 @@
+$ --riders 3 --seed 138 --people Mia,Tom
 MUSICAL CAROUSEL SEATS
 
 There's one animal too few. Get a seat each time the music stops, and be the
@@ -25,12 +26,16 @@ SHARING    The board shows each rider's initial. Look away from other people's
 
 === Round 1: 3 riders, 2 animals ===
 Everyone but Mia, look away. Mia, type show.
+> show
 The organist whispers to you: "It won't stop on beats 6, 7 and 8."
 Press Enter to hide this.
+>
 [100 empty lines]
 Everyone but Tom, look away. Tom, type show.
+> show
 The organist whispers to you: "It won't stop on beats 5, 6 and 9."
 Press Enter to hide this.
+>
 [100 empty lines]
 
 --- Beat 1 ---
@@ -51,6 +56,7 @@ Order for moves and ties: Ada, Mia, Tom
   left   inner 10    5        1        1      you get the Horse
   right  inner 12    5        3        1      you get the Horse
 Mia, your move? (left, right, peek, advice, help, quit)
+> right
 Mia steps right to inner 12.
 
          1     2     3     4     5     6     7     8     9     10    11    12
@@ -70,6 +76,7 @@ Order for moves and ties: Ada, Mia, Tom
   cross  inner 6     1        1        3      you get the Camel
   block  gap 6       1        2        3      you get the Camel
 Tom, your move? (left, right, cross, block, peek, advice, help, quit)
+> right
 Tom steps right to outer 7.
 
 --- Beat 2 ---
@@ -91,6 +98,7 @@ Order for moves and ties: Mia, Tom, Ada
   cross  outer 12    4        1        0      NO SEAT
   block  gap 12      5        1        0      NO SEAT
 Mia, your move? (left, right, cross, block, peek, advice, help, quit)
+> block
 Mia blocks gap 12.
 
          1     2     3     4     5     6     7     8     9     10    11    12
@@ -108,6 +116,7 @@ Order for moves and ties: Mia, Tom, Ada
   left   outer 6     2        3        3      you get the Camel
   right  outer 8     0        1        2      you get the Camel
 Tom, your move? (left, right, peek, advice, help, quit)
+> right
 Tom steps right to outer 8.
 Ada steps left to outer 9.
 
@@ -128,6 +137,7 @@ Order for moves and ties: Tom, Ada, Mia
   left   outer 7     3        4        1      NO SEAT
   right  outer 9     1        2        3      you get the Camel
 Tom, your move? (left, right, peek, advice, help, quit)
+> right
 Tom steps right to outer 9, looking unworried about beat 5.
 Ada steps right to outer 10.
 
@@ -147,6 +157,7 @@ Looking unworried: Tom about 5
   in     inner 12    1        0        1      you get the Horse
   out    outer 12    2        1        0      you get the Horse
 Mia, your move? (in, out, peek, advice, help, quit)
+> out
 Mia steps out to outer 12.
 
 --- Beat 4 ---
@@ -170,6 +181,7 @@ Looking unworried: Tom about 5; Ada about 6
   cross  inner 12    1        2        2      you get the Horse
   block  gap 12      1        2        3      you get the Horse
 Mia, your move? (left, right, cross, block, peek, advice, help, quit)
+> cross
 Mia crosses to inner 12, looking unworried about beat 5.
 
          1     2     3     4     5     6     7     8     9     10    11    12
@@ -190,6 +202,7 @@ Looking unworried: Tom and Mia about 5; Ada about 6
   cross  inner 9     4        3        1      NO SEAT
   block  gap 9       4        4        0      NO SEAT
 Tom, your move? (left, right, cross, block, peek, advice, help, quit)
+> cross
 Tom crosses to inner 9.
 
 --- Beat 5 ---
@@ -212,6 +225,7 @@ Looking unworried: Tom and Mia about 5; Ada about 6
   cross  outer 12    2        3        0      you get the Camel
   block  gap 12      3        4        0      you get the Camel
 Mia, your move? (left, right, cross, block, peek, advice, help, quit)
+> right
 Mia steps right to inner 1.
 
          1     2     3     4     5     6     7     8     9     10    11    12
@@ -232,6 +246,7 @@ Looking unworried: Tom and Mia about 5; Ada about 6
   cross  outer 9     5        1        1      NO SEAT
   block  gap 9       5        1        1      NO SEAT
 Tom, your move? (left, right, cross, block, peek, advice, help, quit)
+> right
 Tom steps right to inner 10.
 Ada steps right to outer 12.
 
@@ -253,6 +268,7 @@ Looking unworried: Ada about 6
   left   inner 9     1        1        0      you get the Horse
   right  inner 11    3        1        1      you get the Horse
 Tom, your move? (left, right, peek, advice, help, quit)
+> right
 Tom steps right to inner 11.
 Ada blocks gap 12.
 
@@ -272,6 +288,7 @@ Looking unworried: Ada about 6
   left   inner 12    4        0        0      NO SEAT
   right  inner 2     3        2        0      you get the Camel
 Mia, your move? (left, right, peek, advice, help, quit)
+> right
 Mia steps right to inner 2, looking unworried about beat 7.
 
 --- Beat 7 ---
@@ -293,6 +310,7 @@ Looking unworried: Mia about 7
   left   inner 1     2        0        2      you get the Camel
   right  inner 3     4        0        0      you get the Camel
 Mia, your move? (left, right, peek, advice, help, quit)
+> right
 Mia steps right to inner 3.
 
          1     2     3     4     5     6     7     8     9     10    11    12
@@ -311,6 +329,7 @@ Looking unworried: Mia about 7
   left   inner 10    1        2        1      NO SEAT
   right  inner 12    1        1        1      NO SEAT
 Tom, your move? (left, right, peek, advice, help, quit)
+> right
 Tom steps right to inner 12.
 
 --- Beat 8 ---
@@ -332,6 +351,7 @@ Order for moves and ties: Mia, Tom, Ada
   cross  outer 3     2        2        1      you get the Horse
   block  gap 3       2        2        2      you get the Horse
 Mia, your move? (left, right, cross, block, peek, advice, help, quit)
+> right
 Mia steps right to inner 4.
 
          1     2     3     4     5     6     7     8     9     10    11    12
@@ -351,6 +371,7 @@ Order for moves and ties: Mia, Tom, Ada
   cross  outer 12    3        1        0      you get the Camel
   block  gap 12      3        2        0      you get the Camel
 Tom, your move? (left, right, cross, block, peek, advice, help, quit)
+> cross
 Tom crosses to outer 12.
 Ada steps right to inner 1, looking unworried about beat 9.
 
@@ -374,6 +395,7 @@ Looking unworried: Ada about 9
   cross  inner 12    3        0      you get the Camel
   block  gap 12      3        0      you get the Camel
 Tom, your move? (left, right, cross, block, peek, advice, help, quit)
+> cross
 Tom crosses to inner 12.
 Ada steps left to inner 12.
 
@@ -393,6 +415,7 @@ Looking unworried: Ada about 9
   left   inner 3     2        3      you get the Horse
   right  inner 5     0        2      you get the Horse
 Mia, your move? (left, right, peek, advice, help, quit)
+> right
 Mia steps right to inner 5.
 
 --- Beat 10 ---
@@ -413,9 +436,12 @@ Order for moves and ties: Ada, Mia, Tom
   left   inner 4     4      you get the Horse
   right  inner 6     2      you get the Horse
 Mia, your move? (left, right, peek, advice, help, quit)
+> advice
 Everyone but Mia, look away. Mia, type show.
+> show
 In your place, a computer rider would step right to inner 6.
 Press Enter to hide this.
+>
 [100 empty lines]
 
          1     2     3     4     5     6     7     8     9     10    11    12
@@ -433,6 +459,7 @@ Order for moves and ties: Ada, Mia, Tom
   left   inner 4     4      you get the Horse
   right  inner 6     2      you get the Horse
 Mia, your move? (left, right, peek, advice, help, quit)
+> right
 Mia steps right to inner 6.
 
          1     2     3     4     5     6     7     8     9     10    11    12
@@ -452,9 +479,12 @@ Order for moves and ties: Ada, Mia, Tom
   cross  outer 12    0      NO SEAT
   block  gap 12      1      NO SEAT
 Tom, your move? (left, right, cross, block, peek, advice, help, quit)
+> advice
 Everyone but Tom, look away. Tom, type show.
+> show
 In your place, a computer rider would step right to inner 1.
 Press Enter to hide this.
+>
 [100 empty lines]
 
          1     2     3     4     5     6     7     8     9     10    11    12
@@ -474,6 +504,7 @@ Order for moves and ties: Ada, Mia, Tom
   cross  outer 12    0      NO SEAT
   block  gap 12      1      NO SEAT
 Tom, your move? (left, right, cross, block, peek, advice, help, quit)
+> right
 Tom steps right to inner 1.
 
 *** The music stops on beat 10! ***
@@ -496,5 +527,6 @@ Tom is left without a seat, and out of the game.
   Tom knew that beats 5, 6 and 9 were safe.
 
 Press Enter to play round 2, or type quit.
+> quit
 You step off the carousel.
 To ride this one again: --riders 3 --seed 138 --people Mia,Tom

@@ -1,3 +1,4 @@
+$ --riders 5 --seed 1
 MUSICAL CAROUSEL SEATS
 
 There's one animal too few. Get a seat each time the music stops, and be the
@@ -45,6 +46,7 @@ This beat is safe. Possible stops: 4 5 8 9 10
   cross  inner 3     1        0        0      you get the Horse
   block  gap 3       2        0        0      you get the Horse
 Your move? (left, right, cross, block, advice, help, quit)
+> left
 You step left to outer 2.
 Ada steps right to inner 3.
 Bram steps right to outer 8.
@@ -68,6 +70,7 @@ This beat is safe. Possible stops: 4 5 8 9 10
   left   outer 1     1        0        1      you get the Swan
   right  outer 3     0        0        1      you get the Horse
 Your move? (left, right, advice, help, quit)
+> left
 You step left to outer 1.
 Ada crosses to outer 3.
 Bram steps right to outer 9.
@@ -96,6 +99,7 @@ This beat is safe. Possible stops: 4 5 8 9 10
   left   outer 12    2        1        0      you get the Swan
   right  outer 2     0        1        1      you get the Swan
 Your move? (left, right, advice, help, quit)
+> left
 You step left to outer 12.
 
 --- Beat 4 ---
@@ -121,6 +125,7 @@ This beat is RISKY. Possible stops: 4 5 8 9 10
   cross  inner 12    1        1        0      NO SEAT
   block  gap 12      2        0        0      NO SEAT
 Your move? (left, right, cross, block, advice, help, quit)
+> left
 You step left to outer 11.
 Ada steps right to outer 5.
 
@@ -144,6 +149,7 @@ This beat is RISKY. Possible stops: 5 8 9 10
   left   outer 10    1        0        0      you get the Horse
   right  outer 12    1        0        0      you get the Lion
 Your move? (left, right, advice, help, quit)
+> left
 You step left to outer 10.
 Ada steps left to outer 4.
 Bram crosses to outer 9.
@@ -167,6 +173,7 @@ This beat is safe. Possible stops: 8 9 10
   left   outer 9     1        0        0      you get the Swan
   right  outer 11    0        0        1      you get the Horse
 Your move? (left, right, advice, help, quit)
+> left
 You step left to outer 9.
 Ada steps left to outer 3.
 Bram crosses to inner 9, looking unworried about beat 6.
@@ -192,6 +199,7 @@ This beat is safe. Possible stops: 8 9 10
   cross  inner 9     1        1        1      you get the Lion
   block  gap 9       2        0        2      you get the Swan
 Your move? (left, right, cross, block, advice, help, quit)
+> left
 You step left to outer 8.
 Ada crosses to inner 3, looking unworried about beat 7.
 Bram steps right to inner 10.
@@ -221,6 +229,7 @@ Looking unworried: Cleo about 8; Bram and Cleo about 9
   left   outer 7     3        1        0      you get the Lion
   right  outer 9     1        3        0      you get the Lion
 Your move? (left, right, advice, help, quit)
+> left
 You step left to outer 7.
 
 --- Beat 9 ---
@@ -245,6 +254,7 @@ Looking unworried: Bram and Cleo about 9
   left   outer 6     1        0      you get the Horse
   right  outer 8     3        0      NO SEAT
 Your move? (left, right, advice, help, quit)
+> left
 You step left to outer 6.
 Ada blocks gap 3, looking unworried about beat 9.
 
@@ -270,6 +280,7 @@ The music WILL stop on this beat.
   cross  inner 6     1      you get the Lion
   block  gap 6       2      you get the Horse
 Your move? (left, right, cross, block, advice, help, quit)
+> left
 You step left to outer 5.
 Ada steps in to inner 3.
 Bram steps left to outer 8.
@@ -298,5 +309,6 @@ You are left without a seat, and out of the game.
   Bram knew that beats 4, 6 and 9 were safe.
 
 Press Enter to watch round 2, or type quit.
+> quit
 You step off the carousel.
 To ride this one again: --riders 5 --seed 1

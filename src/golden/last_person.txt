@@ -1,3 +1,4 @@
+$ --riders 3 --seed 70 --people mia,Tom
 MUSICAL CAROUSEL SEATS
 
 There's one animal too few. Get a seat each time the music stops, and be the
@@ -25,12 +26,16 @@ SHARING    The board shows each rider's initial. Look away from other people's
 
 === Round 1: 3 riders, 2 animals ===
 Everyone but Mia, look away. Mia, type show.
+> show
 The organist whispers to you: "It won't stop on beats 6, 7 and 10."
 Press Enter to hide this.
+>
 [100 empty lines]
 Everyone but Tom, look away. Tom, type show.
+> show
 The organist whispers to you: "It won't stop on beats 5, 9 and 10."
 Press Enter to hide this.
+>
 [100 empty lines]
 
 --- Beat 1 ---
@@ -50,6 +55,7 @@ Order for moves and ties: Mia, Ada, Tom
   left   inner 7     0        2        3      you get the Camel
   right  inner 9     2        0        2      you get the Camel
 Mia, your move? (left, right, peek, advice, help, quit)
+> left
 Mia steps left to inner 7.
 Ada steps left to outer 12.
 
@@ -70,6 +76,7 @@ Order for moves and ties: Mia, Ada, Tom
   cross  outer 9     2        1        3      NO SEAT
   block  gap 9       3        1        3      NO SEAT
 Tom, your move? (left, right, cross, block, peek, advice, help, quit)
+> right
 Tom steps right to inner 10.
 
 --- Beat 2 ---
@@ -90,6 +97,7 @@ Order for moves and ties: Ada, Tom, Mia
   left   inner 9     1        3        3      you get the Camel
   right  inner 11    1        1        3      you get the Camel
 Tom, your move? (left, right, peek, advice, help, quit)
+> right
 Tom steps right to inner 11.
 
          1     2     3     4     5     6     7     8     9     10    11    12
@@ -107,6 +115,7 @@ Order for moves and ties: Ada, Tom, Mia
   left   inner 6     4        3        0      NO SEAT
   right  inner 8     2        4        2      NO SEAT
 Mia, your move? (left, right, peek, advice, help, quit)
+> right
 Mia steps right to inner 8, looking unworried about beat 4.
 
 --- Beat 3 ---
@@ -127,6 +136,7 @@ Looking unworried: Mia about 4
   left   inner 10    3        5        1      you get the Horse
   right  inner 12    1        3        3      you get the Camel
 Tom, your move? (left, right, peek, advice, help, quit)
+> left
 Tom steps left to inner 10, looking unworried about beat 4.
 
          1     2     3     4     5     6     7     8     9     10    11    12
@@ -145,6 +155,7 @@ Looking unworried: Mia and Tom about 4
   left   inner 7     5        2        0      you get the Horse
   right  inner 9     4        4        0      NO SEAT
 Mia, your move? (left, right, peek, advice, help, quit)
+> left
 Mia steps left to inner 7.
 Ada notices how calm Mia looks, and changes course.
 Ada notices how calm Tom looks, and changes course.
@@ -170,6 +181,7 @@ Tom is left without a seat, and out of the game.
   Ada knew that beats 5, 8 and 9 were safe.
 
 Press Enter to play round 2, or type quit.
+>
 
 === Round 2: 2 riders, 1 animal ===
 The organist whispers to you: "It won't stop on beats 5, 7 and 8."
@@ -194,6 +206,7 @@ This beat is safe. Possible stops: 3 4 6 9 10
   cross  outer 6     2        4        4      you get the Camel
   block  gap 6       2        4        4      you get the Camel
 Mia, your move? (left, right, cross, block, advice, help, quit)
+> right
 Mia steps right to inner 7, looking unworried about beat 3.
 Ada steps left to outer 4.
 
@@ -217,6 +230,7 @@ Looking unworried: Mia about 3
   left   inner 6     4        4        0      you get the Camel
   right  inner 8     2        4        2      you get the Camel
 Mia, your move? (left, right, advice, help, quit)
+> right
 Mia steps right to inner 8, looking unworried about beat 4.
 
 --- Beat 3 ---
@@ -238,6 +252,7 @@ Looking unworried: Mia about 3; Mia about 4
   left   inner 7     6        2        0      NO SEAT
   right  inner 9     4        4        0      NO SEAT
 Mia, your move? (left, right, advice, help, quit)
+> left
 Mia steps left to inner 7.
 Ada crosses to inner 3.
 

@@ -1,3 +1,4 @@
+$ --riders 6 --seed 123456789 --people Caroline,Benjamin,Fiorella,Geoffrey
 MUSICAL CAROUSEL SEATS
 
 There's one animal too few. Get a seat each time the music stops, and be the
@@ -25,5 +26,6 @@ SHARING    The board shows each rider's initial. Look away from other people's
 
 === Round 1: 6 riders, 5 animals ===
 Everyone but Caroline, look away. Caroline, type show.
+> quit
 You step off the carousel.
 To ride this one again: --riders 6 --seed 123456789 --people Caroline,Benjamin,Fiorella,Geoffrey

@@ -1,3 +1,4 @@
+$ --seed 11 --people Mia,Tom,Zoe,Raj,Kim,Li
 MUSICAL CAROUSEL SEATS
 
 There's one animal too few. Get a seat each time the music stops, and be the
@@ -25,10 +26,13 @@ SHARING    The board shows each rider's initial. Look away from other people's
 
 === Round 1: 6 riders, 5 animals ===
 Everyone but Mia, look away. Mia, type show.
+> show
 The organist whispers to you: "It won't stop on beats 7, 9 and 10."
 Press Enter to hide this.
+>
 [100 empty lines]
 Everyone but Tom, look away. Tom, type show.
+> show
 The organist whispers to you: "It won't stop on beats 3, 5 and 7."
 Press Enter to hide this.
 [100 empty lines]

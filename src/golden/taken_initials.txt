@@ -1,3 +1,4 @@
+$ --riders 6 --seed 3 --people Ann,Bob
 MUSICAL CAROUSEL SEATS
 
 There's one animal too few. Get a seat each time the music stops, and be the
@@ -25,12 +26,16 @@ SHARING    The board shows each rider's initial. Look away from other people's
 
 === Round 1: 6 riders, 5 animals ===
 Everyone but Ann, look away. Ann, type show.
+> show
 The organist whispers to you: "It won't stop on beats 4, 5 and 6."
 Press Enter to hide this.
+>
 [100 empty lines]
 Everyone but Bob, look away. Bob, type show.
+> show
 The organist whispers to you: "It won't stop on beats 3, 7 and 9."
 Press Enter to hide this.
+>
 [100 empty lines]
 
 --- Beat 1 ---
@@ -52,6 +57,7 @@ Order for moves and ties: Cleo, Finn, Bob, Ann, Dev, Esme
   left   inner 9     1        1        0      you get the Horse
   right  inner 11    1        1        0      you get the Horse
 Bob, your move? (left, right, peek, advice, help, quit)
+> left
 Bob steps left to inner 9.
 
          1     2     3     4     5     6     7     8     9     10    11    12
@@ -71,6 +77,7 @@ Order for moves and ties: Cleo, Finn, Bob, Ann, Dev, Esme
   cross  inner 12    2        0        0      you get the Lion
   block  gap 12      3        1        0      you get the Lion
 Ann, your move? (left, right, cross, block, peek, advice, help, quit)
+> right
 Ann steps right to outer 1.
 Dev crosses to outer 6.
 Esme steps right to outer 3.
@@ -95,6 +102,7 @@ Order for moves and ties: Finn, Bob, Ann, Dev, Esme, Cleo
   cross  outer 9     1        1        0      you get the Camel
   block  gap 9       2        0        1      you get the Camel
 Bob, your move? (left, right, cross, block, peek, advice, help, quit)
+> cross
 Bob crosses to outer 9.
 
          1     2     3     4     5     6     7     8     9     10    11    12
@@ -112,5 +120,6 @@ Order for moves and ties: Finn, Bob, Ann, Dev, Esme, Cleo
   left   outer 12    1        0        0      you get the Lion
   right  outer 2     3        0        0      NO SEAT
 Ann, your move? (left, right, peek, advice, help, quit)
+> quit
 You step off the carousel.
 To ride this one again: --riders 6 --seed 3 --people Ann,Bob

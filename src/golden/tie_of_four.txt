@@ -1,3 +1,4 @@
+$ --riders 4 --seed 250
 MUSICAL CAROUSEL SEATS
 
 There's one animal too few. Get a seat each time the music stops, and be the
@@ -44,6 +45,7 @@ This beat is safe. Possible stops: 3 4 5 6 10
   left   inner 7     2        0        2      you get the Lion
   right  inner 9     2        0        0      you get the Lion
 Your move? (left, right, advice, help, quit)
+> right
 You step right to inner 9.
 Ada steps left to outer 10.
 
@@ -68,6 +70,7 @@ This beat is safe. Possible stops: 3 4 5 6 10
   cross  outer 9     1        2        3      you get the Horse
   block  gap 9       2        2        4      you get the Horse
 Your move? (left, right, cross, block, advice, help, quit)
+> left
 You step left to inner 8, looking unworried about beat 3.
 Ada steps left to outer 9, looking unworried about beats 3 and 4.
 Bram steps left to outer 5.
@@ -91,6 +94,7 @@ Looking unworried: Ada about 3; Ada about 4
   left   inner 7     4        3        0      NO SEAT
   right  inner 9     2        4        2      you get the Horse
 Your move? (left, right, advice, help, quit)
+> left
 You step left to inner 7.
 Ada crosses to inner 9, looking unworried about beat 5.
 Bram steps left to outer 4.
@@ -118,6 +122,7 @@ Looking unworried: Ada about 4; Ada about 5
   left   inner 6     3        0        0      you get the Horse
   right  inner 8     5        2        0      NO SEAT
 Your move? (left, right, advice, help, quit)
+> right
 You step right to inner 8, looking unworried about beats 4 and 5.
 
 --- Beat 5 ---
@@ -141,6 +146,7 @@ Looking unworried: Ada about 5
   left   inner 7     2        0        2      you get the Lion
   right  inner 9     4        0        0      NO SEAT
 Your move? (left, right, advice, help, quit)
+> right
 You step right to inner 9.
 Ada steps left to outer 8.
 
@@ -165,6 +171,7 @@ This beat is RISKY. Possible stops: 6 10
   cross  outer 9     1        0        1      you get the Horse
   block  gap 9       2        1        0      you get the Horse
 Your move? (left, right, cross, block, advice, help, quit)
+> cross
 You cross to outer 9.
 Ada steps left to outer 7.
 Bram steps right to outer 7.
@@ -191,5 +198,6 @@ Bram is left without a seat, and out of the game.
   Bram knew that beats 8, 9 and 10 were safe.
 
 Press Enter to play round 2, or type quit.
+> quit
 You step off the carousel.
 To ride this one again: --riders 4 --seed 250

@@ -1,3 +1,4 @@
+$ --riders 6 --seed 1
 MUSICAL CAROUSEL SEATS
 
 There's one animal too few. Get a seat each time the music stops, and be the
@@ -42,6 +43,7 @@ This beat is safe. Possible stops: 3 5 6 9 10
   left   inner 1     0        0        0      you get the Swan
   right  inner 3     2        0        0      you get the Swan
 Your move? (left, right, advice, help, quit)
+> right
 You step right to inner 3.
 Cleo steps left to outer 12.
 Ada crosses to outer 6.
@@ -74,6 +76,7 @@ This beat is safe. Possible stops: 3 5 6 9 10
   cross  outer 3     1        0        1      NO SEAT
   block  gap 3       2        0        0      NO SEAT
 Your move? (left, right, cross, block, advice, help, quit)
+> left
 You step left to inner 2.
 
 --- Beat 3 ---
@@ -99,6 +102,7 @@ Looking unworried: Ada about 5
   left   inner 1     2        2        0      NO SEAT
   right  inner 3     0        1        0      you get the Horse
 Your move? (left, right, advice, help, quit)
+> left
 You step left to inner 1, looking unworried about beat 3.
 Cleo steps right to outer 2.
 
@@ -128,5 +132,6 @@ You are left without a seat, and out of the game.
   Cleo knew that beats 4, 7 and 8 were safe.
 
 Press Enter to watch round 2, or type quit.
+> quit
 You step off the carousel.
 To ride this one again: --riders 6 --seed 1

@@ -1,3 +1,4 @@
+$ --riders 2 --seed 7 --people Mia,Tom
 MUSICAL CAROUSEL SEATS
 
 There's one animal too few. Get a seat each time the music stops, and be the
@@ -25,13 +26,18 @@ SHARING    The board shows each rider's initial. Look away from other people's
 
 === Round 1: 2 riders, 1 animal ===
 Everyone but Mia, look away. Mia, type show.
+> show
 The organist whispers to you: "It won't stop on beats 4, 6 and 7."
 Press Enter to hide this.
+>
 [100 empty lines]
 Everyone but Tom, look away. Tom, type show.
+>
 Everyone but Tom, look away. Tom, type show.
+> show
 The organist whispers to you: "It won't stop on beats 7, 9 and 10."
 Press Enter to hide this.
+>
 [100 empty lines]
 
 --- Beat 1 ---
@@ -51,6 +57,7 @@ Order for moves and ties: Mia, Tom
   left   inner 3     3        1        1      NO SEAT
   right  inner 5     5        1        1      NO SEAT
 Mia, your move? (left, right, peek, advice, help, quit)
+> right
 Mia steps right to inner 5.
 
          1     2     3     4     5     6     7     8     9     10    11    12
@@ -68,6 +75,7 @@ Order for moves and ties: Mia, Tom
   left   outer 10    3        5        3      you get the Camel
   right  outer 12    1        3        5      you get the Camel
 Tom, your move? (left, right, peek, advice, help, quit)
+> left
 Tom steps left to outer 10.
 
 --- Beat 2 ---
@@ -87,6 +95,7 @@ Order for moves and ties: Tom, Mia
   left   outer 9     7        3        0      NO SEAT
   right  outer 11    5        5        1      NO SEAT
 Tom, your move? (left, right, peek, advice, help, quit)
+> left
 Tom steps left to outer 9.
 
          1     2     3     4     5     6     7     8     9     10    11    12
@@ -104,10 +113,13 @@ Order for moves and ties: Tom, Mia
   left   inner 4     1        1        3      you get the Camel
   right  inner 6     3        1        1      you get the Camel
 Mia, your move? (left, right, peek, advice, help, quit)
+> peek
 Everyone but Mia, look away. Mia, type show.
+> show
 The organist whispers to you: "It won't stop on beats 4, 6 and 7."
 This beat is safe. Possible stops: 3 5 8 9 10
 Press Enter to hide this.
+>
 [100 empty lines]
 
          1     2     3     4     5     6     7     8     9     10    11    12
@@ -125,6 +137,7 @@ Order for moves and ties: Tom, Mia
   left   inner 4     1        1        3      you get the Camel
   right  inner 6     3        1        1      you get the Camel
 Mia, your move? (left, right, peek, advice, help, quit)
+> left
 Mia steps left to inner 4, looking unworried about beat 4.
 
 --- Beat 3 ---
@@ -145,6 +158,7 @@ Looking unworried: Mia about 4
   left   inner 3     3        5        1      you get the Camel
   right  inner 5     1        3        3      you get the Camel
 Mia, your move? (left, right, peek, advice, help, quit)
+> left
 Mia steps left to inner 3.
 
          1     2     3     4     5     6     7     8     9     10    11    12
@@ -165,6 +179,7 @@ Looking unworried: Mia about 4
   cross  inner 9     3        1        1      NO SEAT
   block  gap 9       4        0        2      NO SEAT
 Tom, your move? (left, right, cross, block, peek, advice, help, quit)
+> cross
 Tom crosses to inner 9.
 
 *** The music stops on beat 3! ***
