@@ -1,8 +1,8 @@
 // These tests play whole games through the real main.
-import extra/tui
-import server/scenarios { HostProcess, becomes_true, run_command, start_command }
+import server/scenarios { run_command }
 import ./carousel { Move }
 import ./golden { check_golden }
+import ./mia_and_tom { call_mia, call_tom, first_screens, mias_screen, mias_whisper }
 import ./referee { referee }
 
 pub fn with_tool(scene: fn()) { scenarios.run(main, autostart: false, scene) }
@@ -23,19 +23,7 @@ fn refereed(riders: Int, seed: u64, lines: [Text], people: [Text] = ["You"]) {
   referee(game.stdout, typed, riders, people)
 }
 
-const hidden = "\n".repeat(100)
-
 test "a game alone ends with the reveal, and has no peek" with scenarios { check_golden("alone") }
-
-test "six people make six riders, and the end of the input hides a screen" with scenarios {
-  check_golden("six_people")
-}
-
-test "two people play a round, and one of them peeks" with scenarios { check_golden("two_people") }
-
-test "a rival notices each person, and the last person's hints are printed openly" with scenarios {
-  check_golden("last_person")
-}
 
 test "people take the computer riders' initials, and one quits for everyone" with scenarios {
   check_golden("taken_initials")
@@ -202,57 +190,6 @@ test "a bad list of people is refused, and the message says why" with scenarios 
   })
 }
 
-// What's printed from the first private screen until the game is quit.
-fn first_screens(input: Str) -> Text {
-  output = run_command("--riders 2 --seed 7 --people Mia,Tom", input: input).stdout
-  (_, some(round)) = output.cut_text("1 animal ===\n") else panic("no round")
-  (screens, some(_)) = round.cut_text("You step off the carousel.") else panic("no end")
-  screens
-}
-
-const call_mia = "Everyone but Mia, look away. Mia, type show.\n"
-const call_tom = "Everyone but Tom, look away. Tom, type show.\n"
-const mias_whisper = "The organist whispers to you: \"It won't stop on beats 4, 6 and 7.\"\n"
-const offer_to_hide = "Press Enter to hide this.\n"
-
-test "only show opens a private screen" with scenarios {
-  with_tool(() => {
-    expect first_screens("\nleft\npeek\nsh\nshow me\nquit\nshow\n") == call_mia.repeat(6)
-    for answer in ["show", "s", " SHOW "] {
-      expect first_screens("{answer}\n") == call_mia + mias_whisper + offer_to_hide + hidden
-    }
-  })
-}
-
-test "a private screen is hidden, whatever the answer" with scenarios {
-  with_tool(() => {
-    screen = call_mia + mias_whisper + offer_to_hide + hidden
-    expect first_screens("show\nquit\nshow\n") == screen
-    for answer in ["", "show", "left", "é"] {
-      expect first_screens("show\n{answer}\n") == screen + call_tom
-    }
-  })
-}
-
-test "help works at both of a private screen's questions" with scenarios {
-  with_tool(() => {
-    rules = narration.rules(Lineup.named("Mia,Tom")) + "\n"
-    opening = call_mia + rules + call_mia + mias_whisper
-    closing = offer_to_hide + rules + offer_to_hide + hidden
-    expect first_screens("help\nshow\nh\n\n") == opening + closing + call_tom
-  })
-}
-
-test "quitting in a peek still hides it" with scenarios {
-  with_tool(() => {
-    stops = "This beat is safe. Possible stops: 3 5 8 9 10\n"
-    for ending in ["", "quit\nleft\n"] {
-      screens = first_screens("s\n\ns\n\np\ns\n{ending}")
-      expect screens.ends_with(call_mia + mias_whisper + stops + offer_to_hide + hidden)
-    }
-  })
-}
-
 const mias_advice = "In your place, a computer rider would step left to inner 3.\n"
 
 test "advice is private while others ride, and the turn is then shown again" with scenarios {
@@ -261,7 +198,7 @@ test "advice is private while others ride, and the turn is then shown again" wit
     (_, some(turn)) = unadvised.cut_text("--- Beat 1 ---\n") else panic("no turn")
     expect first_screens("s\n\ns\n\nadvice\na\n") == unadvised + call_mia.repeat(2)
 
-    screen = call_mia + mias_advice + offer_to_hide + hidden
+    screen = mias_screen(mias_advice)
     expect first_screens("s\n\ns\n\na\nshow\n\n") == unadvised + screen + turn
     for ending in ["", "quit\nleft\n"] {
       expect first_screens("s\n\ns\n\na\nshow\n{ending}") == unadvised + screen
@@ -269,67 +206,10 @@ test "advice is private while others ride, and the turn is then shown again" wit
   })
 }
 
-// Types these lines, and waits for the output to end in this way.
-fn answer_with(game: HostProcess, lines: Str, ending: Str) {
-  game.type_text(lines)
-  expect becomes_true(1s, () => game.stdout().ends_with(ending))
-}
-
-test "a tall terminal has none of Mia's hints left when Tom is called" with scenarios {
-  with_tool(() => {
-    game = start_command("--riders 2 --seed 7 --people Mia,Tom", has_terminal: true)
-    game.resize(80, 120)
-    answer_with(game, "show\n\n", call_tom)
-
-    var pane = tui.Pane.new(80, 120, 0)
-    _ = pane.push(game.terminal_output().bytes)
-    expect pane.frame(0).text().trim() == call_tom.trim()
-  })
-}
-
-test "every private screen is hidden by the terminal's height as it ends" with scenarios {
-  opening = each("s\n", "s\n\ns\n\npeek\ns\n", "s\n\ns\n\nadvice\ns\n")
-  closing = each(some("\n"), some("quit\n"), none)
-  (rows_at_first, rows, empty_lines) = each(
-    (24, 24, 100),
-    (120, 0, 100),
-    (120, 100, 100),
-    (24, 101, 101),
-    (300, 150, 150),
-    (24, 1000, 1000),
-  )
-  with_tool(() => {
-    game = start_command("--riders 2 --seed 7 --people Mia,Tom", has_terminal: true)
-    game.resize(80, rows_at_first)
-    answer_with(game, opening, offer_to_hide)
-    shown = game.stdout().size
-
-    game.resize(80, rows)
-    if closing is some(line) { game.type_text(line) }
-    game.close_input()
-    expect game.wait_for_exit(1s) == 0
-
-    // A turn that's shown again begins with an empty line of its own.
-    after = game.stdout()[shown..]
-    is_turn_next = after.contains(" move? (")
-    expect after.bytes.skip(0, "\n") == empty_lines + if is_turn_next { 1 } else { 0 }
-  })
-}
-
-test "a tall terminal makes no difference to output that goes elsewhere" with scenarios {
-  with_tool(() => {
-    options = "--riders 2 --seed 7 --people Mia,Tom"
-    game = start_command(options, has_piped_output: true, has_terminal: true)
-    game.resize(80, 120)
-    answer_with(game, "show\n\n", call_tom)
-    expect game.stdout().ends_with(offer_to_hide + hidden + call_tom)
-  })
-}
-
 test "at any other question, advice is an answer like any other" with scenarios {
   answer = each("advice", "a")
   with_tool(() => {
-    screen = call_mia + mias_whisper + offer_to_hide + hidden
+    screen = mias_screen(mias_whisper)
     expect first_screens("{answer}\nshow\n{answer}\n") == call_mia + screen + call_tom
 
     round = "right\nright\nblock\nin\n"
