@@ -2,7 +2,7 @@
 import server/scenarios { run_command }
 import ./carousel { Move }
 import ./golden { check_golden }
-import ./mia_and_tom { call_mia, call_tom, first_screens, mias_screen, mias_whisper }
+import ./layouts { friends }
 import ./referee { referee }
 
 pub fn with_tool(scene: fn()) { scenarios.run(main, autostart: false, scene) }
@@ -29,46 +29,8 @@ test "people take the computer riders' initials, and one quits for everyone" wit
   check_golden("taken_initials")
 }
 
-test "advice can be asked for again, in any case and with spaces" with scenarios {
-  check_golden("advice_repeated")
-}
-
-test "advice needn't be followed" with scenarios { check_golden("advice_ignored") }
-
-test "advice is given on the way to a gap, at it and in it" with scenarios {
-  check_golden("advice_at_a_gap")
-}
-
-test "advice between rounds just starts the next one" with scenarios {
-  check_golden("advice_between_rounds")
-}
-
-test "the last person's advice is printed openly" with scenarios {
-  check_golden("advice_for_last_person")
-}
-
 test "four ordinary names don't split the replay line" with scenarios {
   check_golden("long_replay")
-}
-
-test "advice keeps a certain seat, when the hints rule out every later beat" with scenarios {
-  check_golden("certain_advice")
-}
-
-test "a computer rider keeps a certain seat on the last beat" with scenarios {
-  check_golden("certain_rival")
-}
-
-test "private advice keeps a certain seat that's two steps away" with scenarios {
-  check_golden("certain_in_private")
-}
-
-test "a computer rider crosses to a certain seat" with scenarios {
-  check_golden("certain_crossing")
-}
-
-test "advice that's already certain stands, though it's last in the menu" with scenarios {
-  check_golden("certain_already")
 }
 
 test "a tie's losers are named in order, though the first of them goes out" with scenarios {
@@ -91,10 +53,6 @@ test "any game keeps the rules" (riders: RiderCount, seed: u64, moves: [Move; 7]
   lines = moves.map(move => "{move.word}") + ["a", "in", "advice", "right"]
   with_tool(() => refereed(riders, seed, lines))
 }
-
-// These have the longest and shortest names, a computer rider's name, and computer riders'
-// initials.
-const friends: List<Text> = ["Winifred", "Ada", "McKenzie", "Caroline", "Benjamin", "Q"]
 
 test "a whole game of several people keeps the rules" with scenarios {
   set_time_limit(120s)
@@ -190,35 +148,6 @@ test "a bad list of people is refused, and the message says why" with scenarios 
   })
 }
 
-const mias_advice = "In your place, a computer rider would step left to inner 3.\n"
-
-test "advice is private while others ride, and the turn is then shown again" with scenarios {
-  with_tool(() => {
-    unadvised = first_screens("s\n\ns\n\n")
-    (_, some(turn)) = unadvised.cut_text("--- Beat 1 ---\n") else panic("no turn")
-    expect first_screens("s\n\ns\n\nadvice\na\n") == unadvised + call_mia.repeat(2)
-
-    screen = mias_screen(mias_advice)
-    expect first_screens("s\n\ns\n\na\nshow\n\n") == unadvised + screen + turn
-    for ending in ["", "quit\nleft\n"] {
-      expect first_screens("s\n\ns\n\na\nshow\n{ending}") == unadvised + screen
-    }
-  })
-}
-
-test "at any other question, advice is an answer like any other" with scenarios {
-  answer = each("advice", "a")
-  with_tool(() => {
-    screen = mias_screen(mias_whisper)
-    expect first_screens("{answer}\nshow\n{answer}\n") == call_mia + screen + call_tom
-
-    round = "right\nright\nblock\nin\n"
-    game = run_command("--riders 3 --seed 26", input: round + answer)
-    expect game == run_command("--riders 3 --seed 26", input: "{round}\n")
-    expect game.stdout.contains("=== Round 2")
-  })
-}
-
 test "a replay line with long names stays on one line, and replays the game" with scenarios {
   with_tool(() => {
     input = "show\nright\n".repeat(20)
@@ -228,103 +157,5 @@ test "a replay line with long names stays on one line, and replays the game" wit
     options =
       first.stdout.lines().last()?.strip_prefix("To ride this one again: ") else panic("no options")
     expect run_command(options, input: input) == first
-  })
-}
-
-// A game's moves, stops and hints, in the words that are used for a person called Yo.
-fn story(output: Str) -> List<Text> {
-  renamed = output.replace("You step ", "Yo steps ").replace("You ", "Yo ")
-  phrases = [
-    " steps left", " steps right", " steps in", " steps out", "crosses", "blocks", "***", " knew ",
-  ]
-  renamed.lines().filter(line => phrases.any(phrase => line.contains(phrase))).map(line => "{line}")
-}
-
-const namesakes: List<Text> = ["Yo", "Ada", "Bram", "Cleo", "Dev", "Esme"]
-
-// The word to type for the move that a line reports, if it reports one.
-fn move_in(line: Str) -> Text? {
-  if line.starts_with(" ") { return none }  // The menu is indented.
-  match line.words().list() {
-    [_, "step" | "steps", direction, ..] => direction
-    [_, "cross" | "crosses", ..] => "cross"
-    [_, "block" | "blocks", ..] => "block"
-    else => none
-  }
-}
-
-fn moves_by(people: [Text], lines: [Text]) -> List<Text> {
-  lines.filter(line => people.has(line.cut(' ').0)).filter_map(line => move_in(line))
-}
-
-// What this many people type to make these moves. Each "show" that no screen needs is just a wrong
-// answer.
-fn typing(moves: [Text], people: Int, is_asking: Bool = false) -> Text {
-  shows = "show\n".repeat(2 * people + 1)
-  asking = if is_asking { "advice\nshow\nshow\n" } else { "" }
-  moves.map(move => "{shows}{asking}{move}\n").join("") + shows
-}
-
-test "people take the places of You, Ada and so on" (riders: RiderCount, seed: u64) with scenarios {
-  set_time_limit(120s)
-  with_tool(() => {
-    options = "--riders {riders} --seed {seed}"
-    expected = story(run_command(options, input: "right\n".repeat(60)).stdout)
-    for count in 2..=riders {
-      people = namesakes[..count]
-      input = typing(moves_by(people, expected), count)
-      game = run_command("{options} --people {people.join(",")}", input: input)
-      expect story(game.stdout) == expected
-    }
-  })
-}
-
-test "advice is the move that a computer rider made in that place" (riders: RiderCount, seed: u64)
-    with scenarios {
-  set_time_limit(120s)
-  with_tool(() => {
-    options = "--riders {riders} --seed {seed}"
-    original = story(run_command(options, input: "right\n".repeat(60)).stdout)
-    people = namesakes[..riders]
-    input = typing(moves_by(people, original), riders, is_asking: true)
-    output = run_command("{options} --people {people.join(",")}", input: input).stdout
-    advised =
-      output.lines().filter_map(line => line.strip_prefix("In your place, a computer rider would "))
-    reports = original.filter(line => move_in(line) is not none)
-    expect advised.size == reports.size
-    for at, report in reports {
-      if not report.starts_with("Yo ") { expect move_in("Ada {advised[at]}") == move_in(report) }
-    }
-  })
-}
-
-// All that's printed, apart from what comes between a question about a move and that move.
-fn without_questions(output: Str) -> List<Text> {
-  var kept = List<Text>(), is_asking = false
-  for line in output.lines() {
-    is_asking = line.contains(" move? (") or (is_asking and move_in(line) is none)
-    if not is_asking { kept.push(line) }
-  }
-
-  kept
-}
-
-test "asking for advice changes nothing in the game" (
-  riders: RiderCount,
-  seed: u64,
-  moves: [Move; 7],
-) with scenarios {
-  set_time_limit(120s)
-  words =
-    List.filled(200, moves.map(move => "{move.word}") + ["in", "right"]).flat_map(each => each)
-  with_tool(() => {
-    for count in [1, 2, Int(riders)] {
-      names = if count > 1 { " --people {friends[..count].join(",")}" } else { "" }
-      options = "--riders {riders} --seed {seed}{names}"
-      plain = run_command(options, input: typing(words, count)).stdout
-      advised = run_command(options, input: typing(words, count, is_asking: true)).stdout
-      expect advised.contains("In your place") and advised.contains("as the last rider left!")
-      expect without_questions(advised) == without_questions(plain)
-    }
   })
 }
