@@ -1,6 +1,8 @@
 import random
+import server/scenarios
 import ./carousel { Place, Ring }
 import ./floor { scatter }
+import ./golden { check_golden }
 import ./layouts { cast, laid_out }
 
 const mia = Rider.person("Mia")
@@ -123,6 +125,14 @@ test "the riders in any tie are named in the order that's shown above the dash" 
 fn names_in(line: Str) -> List<Text> {
   words = line.words().map(word => "{word.trim_chars(",").trim_chars(".")}")
   words.filter(word => cast.any(rider => rider.title() == word))
+}
+
+test "a tie's losers are named in order, though the first of them goes out" with scenarios {
+  check_golden("tie_of_three")
+}
+
+test "a tie's losers are named in order, though a later one is seated sooner" with scenarios {
+  check_golden("tie_of_four")
 }
 
 test "people are called by their names" {

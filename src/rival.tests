@@ -1,6 +1,8 @@
+import server/scenarios { run_command }
 import ./floor { scatter }
 import ./futures { best_dashes, certain_moves, crowded_turns }
 import ./layouts { cast, laid_out }
+import ./main { with_tool }
 import ./round { Round }
 import ./tell { Tell }
 
@@ -40,6 +42,15 @@ test "a bluff can lure a rider away from the seat" {
   bluffed = View { ..view, tells: [Tell { rider: :you, beat: each(8, 10) }] }
   expect is_swayed_by(:you, bluffed) == (choose(bluffed) != choose(view))
   expect not is_swayed_by(:bram, bluffed)
+}
+
+test "you're told when a rival acts on your calm, and only after you've shown it" with scenarios {
+  with_tool(() => {
+    output = run_command("--seed 51", input: "right\nright\n").stdout
+    (before, after) = output.cut_text("Cleo notices how calm you look")
+    expect after is not none
+    expect before.contains("You step right to outer 1, looking unworried about beat 3.")
+  })
 }
 
 test "a rider blocks when only that wins the seat" {
