@@ -14,6 +14,14 @@ test "nonsense, standing still and help don't use up a turn" with scenarios {
   })
 }
 
+test "each refusal of a move gives its reason, and the question is asked again" with scenarios {
+  check_golden("refusals")
+}
+
+test "help at a move prints the rules, and the game goes on to be won" with scenarios {
+  check_golden("help_at_a_move")
+}
+
 test "quitting and running out of input both end the game" with scenarios {
   with_tool(() => {
     quit = run_command("--seed 7", input: "quit\nleft\n")

@@ -11,9 +11,13 @@ pub fn fits_the_screen(output: Str) -> Bool {
   lines[..lines.size - 1].all(line => line.size < 80)
 }
 
-test "options out of range are refused" with scenarios {
+test "options out of range are refused, and the message names the option" with scenarios {
   options = each("--riders 1", "--riders 7", "--seed -1", "--seed x")
-  with_tool(() => { expect run_command(options).exit_code == 2 })
+  with_tool(() => {
+    refused = run_command(options)
+    expect (refused.exit_code, refused.stdout) == (2, "")
+    expect refused.stderr.contains(options.cut(' ').0)
+  })
 }
 
 test "a bad list of people is refused, and the message says why" with scenarios {

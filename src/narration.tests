@@ -156,6 +156,8 @@ test "an order of six long names is continued on the next line" {
   ]
 }
 
+test "a game continues its order on the next line too" with scenarios { check_golden("long_order") }
+
 test "a refusal gives its reason" {
   expect refusal(:in_gap(3), :block).contains("leave the gap")
   expect refusal(:on(:outer, 3), :step_in).contains("aren't in a gap")

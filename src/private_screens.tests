@@ -47,6 +47,10 @@ test "help works at both of a private screen's questions" with scenarios {
   })
 }
 
+test "help on a private screen is hidden with the rest of it" with scenarios {
+  check_golden("help_in_private")
+}
+
 test "quitting in a peek still hides it" with scenarios {
   with_tool(() => {
     stops = "This beat is safe. Possible stops: 3 5 8 9 10\n"

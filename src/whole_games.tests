@@ -55,3 +55,7 @@ test "a long list of unworried riders still fits the screen" with scenarios {
 }
 
 test "a game alone ends with the reveal, and has no peek" with scenarios { check_golden("alone") }
+
+test "once every person is out, the game can be watched to its end" with scenarios {
+  check_golden("watching")
+}
