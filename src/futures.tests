@@ -1,20 +1,16 @@
 // Turns for tests to share, and slow models of what a rider can hope for or count on from one.
 import random
-import ./carousel { Move, Ring, Spot }
+import ./carousel { Move }
 import ./dash
-import ./floor { Floor, scatter }
-import ./layouts { cast }
+import ./floor { Floor }
+import ./layouts { cast, crowded }
 
-// Floors of two to four riders, each with the rank of the one who's about to move. The riders crowd
-// around one gap, so that blocks often matter.
+// Crowded floors of two to four riders, each with the rank of the one who's about to move.
 pub fn crowded_turns() -> List<(Floor, Size)> {
   var rng = random.new(1)
   List.filled_by(1000, _ => {
-    riders = cast[..rng.between(2, 4)]
-    var spots = List.filled_by(riders.size, _ => Spot.on(Ring.all[rng.below(2)], rng.between(2, 4)))
-    if rng.chance(0.2) { spots[rng.below(riders.size)] = :in_gap(6) }
-    if rng.chance(0.8) { spots[rng.below(riders.size)] = :in_gap(3) }
-    (Floor.new(riders, spots, scatter(riders, edit rng).seats), Size(rng.below(riders.size)))
+    floor = crowded(cast[..rng.between(2, 4)], edit rng, blocks: [(6, 0.2), (3, 0.8)])
+    (floor, Size(rng.below(floor.riders.size)))
   })
 }
 

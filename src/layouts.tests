@@ -1,6 +1,7 @@
 // Riders and floors for tests to share.
+import random
 import ./carousel { Animal, Place, Ring, Seat, Spot }
-import ./floor { Floor, Rider }
+import ./floor { Floor, Rider, scatter }
 
 pub const cast: List<Rider> = [:you, :ada, :bram, :cleo, :dev, :esme]
 
@@ -15,4 +16,15 @@ pub fn laid_out(spots: [Spot], mounts: [(Ring, Place)], riders: [Rider] = cast) 
   })
 
   Floor.new(riders[..spots.size], spots, seats)
+}
+
+// Draws a floor whose riders crowd around gap 3, so that blocks and ties often matter. Each of
+// `blocks` is a gap, and the chance that someone is put in it.
+pub fn crowded(riders: [Rider], edit rng: random.Rng, blocks: [(Place, F64)] = []) -> Floor {
+  var spots = List.filled_by(riders.size, _ => Spot.on(Ring.all[rng.below(2)], rng.between(2, 4)))
+  for (gap, chance) in blocks {
+    if rng.chance(chance) { spots[rng.below(riders.size)] = :in_gap(gap) }
+  }
+
+  Floor.new(riders, spots, scatter(riders, edit rng).seats)
 }

@@ -1,9 +1,8 @@
 import random
 import server/scenarios
 import ./carousel { Place, Ring }
-import ./floor { scatter }
 import ./golden { check_golden }
-import ./layouts { cast, laid_out }
+import ./layouts { cast, crowded, laid_out }
 
 const mia = Rider.person("Mia")
 const tom = Rider.person("Tom")
@@ -110,11 +109,9 @@ test "a tie among many riders is continued on the next line" {
 }
 
 test "the riders in any tie are named in the order that's shown above the dash" (seed: u64) {
-  // The riders crowd together, so that most dashes have a tie among several.
   var rng = random.new(seed), riders = copy cast[..rng.between(3, 6)]
   rng.shuffle(edit riders)
-  spots = List.filled_by(riders.size, _ => Spot.on(Ring.all[rng.below(2)], rng.between(2, 4)))
-  floor = Floor.new(riders, spots, scatter(riders, edit rng).seats)
+  floor = crowded(riders, edit rng)  // Most of its dashes have a tie among several.
 
   text = scramble(floor, 5, dash.settle(floor)).join("\n").replace("\n    ", " ")
   (_, some(told)) = text.cut_text("Order for moves and ties: ") else panic("no order")

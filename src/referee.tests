@@ -4,7 +4,7 @@ import ./carousel { Place, Ring, Spot }
 import ./walks { walked }
 
 const computers: List<Text> = ["Ada", "Bram", "Cleo", "Dev", "Esme", "Finn"]
-const hidden = "[100 empty lines]"
+const hiding_marker = "[100 empty lines]"  // Stands for them, since blank lines are dropped.
 const punctuation = ascii_set(",.!\"")
 
 // The lines that haven't been checked yet, without the blank ones.
@@ -38,7 +38,7 @@ type Account {
 // Each typed line has to be a move, "show", "peek", "advice" or the first letter of one, and there
 // have to be enough to finish. Someone who plays alone is the one person "You".
 pub fn referee(printed: Str, typed: [Text], riders: Int, people: [Text]) {
-  marked = printed.replace("\n".repeat(101), "\n{hidden}\n")
+  marked = printed.replace("\n".repeat(101), "\n{hiding_marker}\n")
   lines = marked.lines().filter(line => not line.is_blank()).map(line => "{line}")
   start = lines.find_where(line => line.starts_with("=== Round")) else panic("no round")
   var game = Transcript { printed: copy lines[start..], typed: copy typed }
@@ -108,7 +108,7 @@ fn whispered(edit game: Transcript) -> List<Int> {
 fn check_hiding(edit game: Transcript) {
   expect game.line() == "Press Enter to hide this."
   _ = game.typed.remove(0)
-  expect game.line() == hidden
+  expect game.line() == hiding_marker
 }
 
 // Returns who moved.
@@ -144,7 +144,7 @@ fn check_turn(edit game: Transcript, edit account: Account) -> Text {
 fn check_questions(edit game: Transcript, edit account: Account) -> (Text, Text) {
   question = game.printed.first_where(line => line.contains(" move? (")) else panic("no question")
   name = if question.starts_with("Your move?") { "You" } else { words_of(question)[0] }
-  check_prospects(edit game, edit account, name)
+  check_turn_screen(edit game, edit account, name)
 
   moves = account.moves(name)
   whose = if name == "You" { "Your" } else { "{name}, your" }
@@ -161,7 +161,7 @@ fn check_questions(edit game: Transcript, edit account: Account) -> (Text, Text)
       expect whispered(edit game) == account.hints[name]
       expect game.line() == account.prospects(name)
       check_hiding(edit game)
-      check_prospects(edit game, edit account, name)
+      check_turn_screen(edit game, edit account, name)
     } else if answer is "advice" | "a" {
       check_advice(edit game, edit account, name)
     } else if answer is "peek" | "p" | "show" | "s" {
@@ -188,12 +188,12 @@ fn check_advice(edit game: Transcript, edit account: Account, name: Str) {
   expect allowed.has(game.line())
   if account.people.size > 1 {
     check_hiding(edit game)
-    check_prospects(edit game, edit account, name)
+    check_turn_screen(edit game, edit account, name)
   }
 }
 
 // Checks all that a person is shown before they're asked for a move.
-fn check_prospects(edit game: Transcript, edit account: Account, name: Str) {
+fn check_turn_screen(edit game: Transcript, edit account: Account, name: Str) {
   check_board(edit game, edit account)
   if account.people.size == 1 { expect game.line() == account.prospects(name) }
   if account.recalled_tells(name) is some(recalled) {

@@ -117,7 +117,7 @@ test "tells don't change a rider's luck, but their own hints do" (tells: List<Te
   expect other_hand.next() != first
 }
 
-type Style = aimless | greedy | without_hints | without_tells | same
+type Style = aimless | greedy | without_hints | same
 
 // How many rounds of four riders you lose, if you play in this style against computer riders.
 fn losses(style: Style, rounds: Int) -> Int {
@@ -132,7 +132,6 @@ fn losses(style: Style, rounds: Int) -> Int {
         :aimless => rng.choice(view.floor.legal_moves(rank)) else panic("no move")
         :greedy => toward_a_seat(view.floor, rank)
         :without_hints => choose(View { ..view, hints: [] })
-        :without_tells => choose(View { ..view, tells: [] })
         :same => choose(view)
       })
     }
