@@ -153,9 +153,12 @@ fn menu_row(move: Str, to: Str, by_beat: [Text], fate: Str) -> Text {
   "  {move.pad_end(7)}{to.pad_end(10)}{columns}{fate}".trim_end()
 }
 
+// A peek makes up for the possible stops that a turn leaves out while several people ride.
+pub fn offers_peek(view: View) -> Bool { view.floor.is_shared() }
+
 pub fn question(view: View) -> Text {
   var words = view.floor.legal_moves(view.rank).map(move => move.word)
-  if view.floor.is_shared() { words.push("peek") }
+  if offers_peek(view) { words.push("peek") }
   mover = view.floor.riders[view.rank]
   whose = if mover is :you { "Your" } else { "{mover.title()}, your" }
   "{whose} move? ({words.join(", ")}, advice, help, quit)"

@@ -108,7 +108,7 @@ pub proof fn the_stop_is_never_ruled_out(round: Round, rank: Size, stop: Int) {
 
 // Makes the next rider's move. After the last rider's, the music stops or the rings turn.
 pub fn Round.play(edit self, move: Move) {
-  require @to_move is some(mover) and @floor.destination(mover, move) is not none
+  proved require @to_move is some(mover) and @floor.destination(mover, move) is not none
   claim is_permutation(@floor.riders, old @floor.riders)
 
   // Every rider gets one turn on every beat, and has to move.

@@ -17,13 +17,16 @@ pub type Quit {}
 // Where answers come from, and what to print when one is "help".
 type Prompter { input: io.Reader, help: Text }
 
-// What a person is told that depends on their hints.
+// What a person is told that depends on their hints, and so could give them away.
 type Secret = hints | peek | advice
 
 pub fn play(lineup: Lineup, seed: u64) {
   // Unless someone quits, rounds are played until one rider remains, and each has its reveal.
   claim if succeeds { Game.finish.calls.size == lineup.riders.size - 1 }
   claim if succeeds { reveal_hints.calls.size == lineup.riders.size - 1 }
+
+  // Every secret goes by way of `confide`, which decides who may see it.
+  claim never uses show except [confide]
 
   // Rivals may be said to notice any of the people.
   claim before rival_move(_, people) { people == lineup.people() }
@@ -58,12 +61,30 @@ fn give_hints(round: Round, people: [Rider], edit prompter: Prompter) {
 
   for person in people {
     rank = round.floor.riders.find(person) else continue
-    if round.floor.is_shared() {
-      show_privately(:hints, round, rank, edit prompter)
-    } else {
-      show(:hints, round.view(rank))
-    }
+    _ = confide(:hints, round, rank, edit prompter)
   }
+}
+
+// The only way to tell a person a secret. It goes on their private screen while other people ride,
+// and is otherwise printed openly. Returns whether it took a private screen.
+fn confide(secret: Secret, round: Round, rank: Size, edit prompter: Prompter) -> Bool {
+  proved require round.floor.riders.get(rank) is some(owner) and owner.is_person()
+  claim after wait_for_show(_, _) returned _ { hide called }
+
+  is_private = round.floor.is_shared()
+  if is_private {
+    show_privately(secret, round, rank, edit prompter)
+  } else {
+    show(secret, round.view(rank))
+  }
+
+  is_private
+}
+
+// What a person's turn may be worked out from. Turns are printed openly, so while other people ride
+// it has no hints.
+fn open_view(round: Round, rank: Size) -> View {
+  if round.floor.is_shared() { round.public_view(rank) } else { round.view(rank) }
 }
 
 fn show(secret: Secret, view: View) {
@@ -77,7 +98,7 @@ fn show(secret: Secret, view: View) {
 fn show_privately(secret: Secret, round: Round, rank: Size, edit prompter: Prompter) {
   proved require round.floor.riders.get(rank) is some(owner) and owner.is_person()
 
-  // Hints are hidden again even if someone quits, or the input ends or can't be read.
+  // Hints and advice are hidden again even if someone quits, or the input ends or can't be read.
   claim after wait_for_show(_, _) returned _ { hide called }
   claim after narration.whisper(_) returned _ { hide called }
   claim after narration.advice(_, _) returned _ { hide called }
@@ -170,38 +191,28 @@ fn ask_move(round: Round, rank: Size, edit prompter: Prompter) -> Move {
     last ask(_, _) returned answer and (answer == result.word or answer == result.word[..1])
   }
 
-  view = if round.floor.is_shared() { round.public_view(rank) } else { round.view(rank) }
+  view = open_view(round, rank)
   print_lines(narration.turn(view))
   loop {
     invariant after wait_for_show(_, _) returned _ { hide called }
 
     answer = ask(narration.question(view), edit prompter)
-    if round.floor.is_shared() and means(answer, "peek") {
-      show_privately(:peek, round, rank, edit prompter)
-      print_lines(narration.turn(view))
-      continue
-    }
-
-    if means(answer, "advice") {
-      // Advice is worked out from the mover's hints, so it would give them away to other people.
-      if round.floor.is_shared() {
-        show_privately(:advice, round, rank, edit prompter)
-        print_lines(narration.turn(view))
-      } else {
-        show(:advice, round.view(rank))
-      }
-
-      continue
-    }
-
-    named = Move.all.first_where(move => means(answer, move.word)) else {
+    if secret_named(answer, view) is some(secret) {
+      // Hiding a private screen clears away the turn as well.
+      was_private = confide(secret, round, rank, edit prompter)
+      if was_private { print_lines(narration.turn(view)) }
+    } else if Move.all.first_where(move => means(answer, move.word)) is some(named) {
+      if view.floor.destination(view.rank, named) is not none { return named }
+      Console.print(narration.refusal(view.floor.spots[view.rank], named))
+    } else {
       Console.print("That isn't a move, and you can't stand still.")
-      continue
     }
-
-    if view.floor.destination(view.rank, named) is not none { return named }
-    Console.print(narration.refusal(view.floor.spots[view.rank], named))
   }
+}
+
+fn secret_named(answer: Str, view: View) -> Secret? {
+  if means(answer, "advice") { return :advice }
+  if means(answer, "peek") and narration.offers_peek(view) { :peek } else { none }
 }
 
 // Returns the next answer that isn't "help" or "quit", in lower case.
