@@ -100,10 +100,9 @@ pub fn turn(view: View) -> List<Text> {
 }
 
 pub fn prospects(view: View) -> Text {
-  stops = view.possible_stops()
-  if stops == [view.beat] { return "The music WILL stop on this beat." }
-  now = if stops.has(view.beat) { "This beat is RISKY." } else { "This beat is safe." }
-  "{now} Possible stops: {stops.map(beat => "{beat}").join(" ")}"
+  if view.knows_the_stop() { return "The music WILL stop on this beat." }
+  now = if view.may_stop_on(view.beat) { "This beat is RISKY." } else { "This beat is safe." }
+  "{now} Possible stops: {view.possible_stops().map(beat => "{beat}").join(" ")}"
 }
 
 // Someone who plays alone is reminded of the rivals' tells about beats that they still have to

@@ -6,7 +6,7 @@ import ./carousel { Move, Seat, Spot, all_spots }
 import ./certainty { is_certain, secures_a_seat }
 import ./dash
 import ./floor { Floor, Rider }
-import ./round { View, first_stop, last_stop }
+import ./round { View, knows_the_stop_spec, last_stop }
 
 const imagined_endings = 12  // How often a rider imagines the rest of the beat, for each move.
 const recklessness = 0.3     // How often an imagined rider moves at random and not toward a seat.
@@ -21,16 +21,14 @@ pub fn choose(view: View) -> Move uses nothing {
 
   // A rider who knows the stop never gives up a certain seat.
   claim every move: Move {
-    if knows_the_stop(view) and is_certain(view.floor, view.rank, move) {
+    if knows_the_stop_spec(view) and is_certain(view.floor, view.rank, move) {
       is_certain(view.floor, view.rank, result)
     }
   }
 
   // A move can look free of risk just because no imagined ending happened to lose.
   planned = least_risky(view)
-  if view.possible_stops() != [view.beat] or secures_a_seat(view.floor, view.rank, planned) {
-    return planned
-  }
+  if not view.knows_the_stop() or secures_a_seat(view.floor, view.rank, planned) { return planned }
 
   view.floor.legal_moves(view.rank).first_where(move => secures_a_seat(view.floor, view.rank, move))
     else planned
@@ -53,13 +51,6 @@ fn least_risky(view: View) -> Move {
   }
 
   moves[risks.find_min_by(risk => risk) else panic("there's always a move")]
-}
-
-// A rider's own hints leave this beat as the only one on which the music can stop.
-spec fn knows_the_stop(view: View) -> Bool {
-  every beat in view.beat..11 {
-    (beat >= 3 and not view.hints.has(beat)) == (beat == view.beat)
-  }
 }
 
 // A rider's luck comes from their view too. The game's generator could be wound back to the stop
@@ -85,7 +76,7 @@ fn stop_odds(view: View) -> List<F64> {
 }
 
 fn stop_weight(view: View, beat: Int) -> F64 {
-  if beat < first_stop or view.hints.has(beat) { return 0.0 }
+  if not view.may_stop_on(beat) { return 0.0 }
   me = view.floor.riders[view.rank]
   tell_discount.powi(view.tells.count(seen => seen.beat == beat and seen.rider != me))
 }

@@ -90,14 +90,35 @@ pub proof fn view_keeps_secrets(a: Round, b: Round, rank: Size) {
   claim a.view(rank) == b.view(rank)
 }
 
-// The beats on which the music may still stop, going by this rider's hints.
+// Whether the music may still stop on the given beat, going by this rider's hints.
+pub fn View.may_stop_on(self, beat: Int) -> Bool {
+  max(@beat, first_stop) <= beat <= last_stop and not @hints.has(beat)
+}
+
 pub fn View.possible_stops(self) -> List<Int> {
   claim every beat: Int {
     result.has(beat) == (3 <= beat <= 10 and beat >= @beat and not @hints.has(beat))
   }
 
-  from = max(@beat, first_stop)
-  List.filled_by(last_stop - from + 1, index => from + index).filter(beat => not @hints.has(beat))
+  remaining = List.filled_by(last_stop - @beat + 1, ahead => @beat + ahead)
+
+  // No beat from here on is missed. The prover can find this, but only by a long search.
+  prove every beat in @beat..=last_stop { remaining[beat - @beat] == beat }
+  remaining.filter(beat => @may_stop_on(beat))
+}
+
+pub fn View.knows_the_stop(self) -> Bool {
+  claim result == knows_the_stop_spec(self)
+
+  @possible_stops() == [@beat]
+}
+
+// A rider's own hints leave this beat as the only one on which the music can stop. The first and
+// last stops, 3 and 10, are written out, so that this shares nothing with the code.
+pub spec fn knows_the_stop_spec(view: View) -> Bool {
+  every beat in view.beat..=10 {
+    (beat >= 3 and not view.hints.has(beat)) == (beat == view.beat)
+  }
 }
 
 // The real stop is always among a rider's possible stops.
