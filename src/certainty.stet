@@ -1,17 +1,18 @@
 // Which moves are sure to win a seat, if the music stops on this beat. That depends only on what
-// everyone can see.
+// everyone can see. Each function is proved to agree with the `_spec` of the same name.
 import ./carousel { Move }
 import ./dash
 import ./floor { Floor }
 
 // A move is certain if it gets a rider a seat whatever legal moves the riders after them make.
-pub spec fn is_certain(floor: Floor, rank: Size, move: Move) -> Bool {
+pub spec fn is_certain_spec(floor: Floor, rank: Size, move: Move) -> Bool {
   rank < floor.spots.size
     and floor.destination(rank, move) is not none
-    and cannot_lose(rank, floor.after(rank, move), rank + 1)
+    and is_certain_from_spec(floor.after(rank, move), rank, rank + 1)
 }
 
-spec fn cannot_lose(rank: Int, floor: Floor, mover: Int) -> Bool {
+// The rider at `rank` gets a seat however the riders from `mover` on finish the beat.
+spec fn is_certain_from_spec(floor: Floor, rank: Int, mover: Int) -> Bool {
   every moves: List<Move> {
     if played_out(floor, mover, moves) is some(ending) { dash.settle(ending).left_out != rank }
   }
@@ -26,15 +27,15 @@ spec fn played_out(floor: Floor, mover: Int, moves: [Move]) -> Floor? {
   played_out(floor.after(mover, move), mover + 1, moves[1..])
 }
 
-pub fn secures_a_seat(floor: Floor, rank: Size, move: Move) -> Bool {
-  claim result == is_certain(floor, rank, move)
+pub fn is_certain(floor: Floor, rank: Size, move: Move) -> Bool {
+  claim result == is_certain_spec(floor, rank, move)
 
-  is_always_seated(rank, floor.after(rank, move), rank + 1)
+  is_certain_from(floor.after(rank, move), rank, rank + 1)
 }
 
 // Tries every way in which the riders from `mover` on can finish the beat, which is at most 4^5.
-fn is_always_seated(rank: Size, floor: Floor, mover: Size) -> Bool {
-  claim result == cannot_lose(rank, floor, mover)
+fn is_certain_from(floor: Floor, rank: Size, mover: Size) -> Bool {
+  claim result == is_certain_from_spec(floor, rank, mover)
 
   if mover == floor.spots.size {
     prove played_out(floor, mover, []) == floor
@@ -42,8 +43,8 @@ fn is_always_seated(rank: Size, floor: Floor, mover: Size) -> Bool {
   }
 
   for move in floor.legal_moves(mover) {
-    if not is_always_seated(rank, floor.after(mover, move), mover + 1) {
-      proof lost_after_one_move(rank, floor, mover, move)
+    if not is_certain_from(floor.after(mover, move), rank, mover + 1) {
+      proof lost_after_one_move(floor, rank, mover, move)
       return false
     }
   }
@@ -59,10 +60,10 @@ fn is_always_seated(rank: Size, floor: Floor, mover: Size) -> Bool {
 }
 
 // An ending that loses after a legal move also loses from before it.
-proof fn lost_after_one_move(rank: Size, floor: Floor, mover: Size, move: Move) {
+proof fn lost_after_one_move(floor: Floor, rank: Size, mover: Size, move: Move) {
   require mover < floor.spots.size, floor.destination(mover, move) is not none
-  claim if cannot_lose(rank, floor, mover) {
-    cannot_lose(rank, floor.after(mover, move), mover + 1)
+  claim if is_certain_from_spec(floor, rank, mover) {
+    is_certain_from_spec(floor.after(mover, move), rank, mover + 1)
   }
 
   prove every rest: List<Move> {

@@ -3,7 +3,7 @@
 import fnv
 import random
 import ./carousel { Move, Seat, Spot, all_spots }
-import ./certainty { is_certain, secures_a_seat }
+import ./certainty { is_certain, is_certain_spec }
 import ./dash
 import ./floor { Floor, Rider }
 import ./round { View, knows_the_stop_spec, last_stop }
@@ -21,16 +21,16 @@ pub fn choose(view: View) -> Move uses nothing {
 
   // A rider who knows the stop never gives up a certain seat.
   claim every move: Move {
-    if knows_the_stop_spec(view) and is_certain(view.floor, view.rank, move) {
-      is_certain(view.floor, view.rank, result)
+    if knows_the_stop_spec(view) and is_certain_spec(view.floor, view.rank, move) {
+      is_certain_spec(view.floor, view.rank, result)
     }
   }
 
   // A move can look free of risk just because no imagined ending happened to lose.
   planned = least_risky(view)
-  if not view.knows_the_stop() or secures_a_seat(view.floor, view.rank, planned) { return planned }
+  if not view.knows_the_stop() or is_certain(view.floor, view.rank, planned) { return planned }
 
-  view.floor.legal_moves(view.rank).first_where(move => secures_a_seat(view.floor, view.rank, move))
+  view.floor.legal_moves(view.rank).first_where(move => is_certain(view.floor, view.rank, move))
     else planned
 }
 
