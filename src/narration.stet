@@ -24,10 +24,39 @@ fn fitted(line: Str) -> List<Text> {
   })
 }
 
-// A rider as a sentence's subject, with the form of the verb that agrees.
-fn doing(rider: Rider, you_form: Str, other_form: Str) -> Text {
-  "{rider.title()} {if rider is :you { you_form } else { other_form }}"
+table Verb | plain: Str | third_person: Str {
+  be       | "are"      | "is"
+  block    | "block"    | "blocks"
+  cross    | "cross"    | "crosses"
+  dash     | "dash"     | "dashes"
+  hop      | "hop"      | "hops"
+  look     | "look"     | "looks"
+  step     | "step"     | "steps"
+  win      | "win"      | "wins"
 }
+
+// How sentences refer to a rider.
+data Grammar {
+  name: Text,  // In the middle of a sentence.
+  your: Text,  // At the start of a question to them.
+  is_third_person: Bool,
+}
+
+// Someone who plays alone is "you", and every other rider goes by name.
+fn grammar(rider: Rider) -> Grammar {
+  if rider is :you {
+    return Grammar { name: "you", your: "Your", is_third_person: false }
+  }
+
+  Grammar { name: rider.title(), your: "{rider.title()}, your", is_third_person: true }
+}
+
+fn Verb.agreeing_with(self, rider: Rider) -> Str {
+  if grammar(rider).is_third_person { @third_person } else { @plain }
+}
+
+// The start of a sentence, such as "You step" or "Ada steps".
+fn doing(rider: Rider, verb: Verb) -> Text { "{rider.title()} {verb.agreeing_with(rider)}" }
 
 fn listed(items: [Text]) -> Text {
   if items.size <= 1 { return items.join("") }
@@ -42,6 +71,16 @@ fn located(spot: Spot) -> Text {
   match spot {
     :on(ring, place) => "{ring.name} {place}"
     :in_gap(place) => "gap {place}"
+  }
+}
+
+// A move from this floor, as a verb and the words after it, such as "left to outer 2".
+fn worded(floor: Floor, rank: Size, move: Move) -> (Verb, Text) {
+  spot = located(floor.after(rank, move).spots[rank])
+  match move {
+    :left | :right | :step_in | :step_out => (:step, "{move.word} to {spot}")
+    :cross => (:cross, "to {spot}")
+    :block => (:block, spot)
   }
 }
 
@@ -68,20 +107,14 @@ pub fn whisper(view: View) -> Text {
 
 // Reports a move that was made from this floor, and what it gave away.
 pub fn moved(floor: Floor, rank: Size, move: Move, tells: [Tell]) -> Text {
-  rider = floor.riders[rank]
-  action = match move {
-    :left | :right | :step_in | :step_out => "{doing(rider, "step", "steps")} {move.word} to"
-    :cross => "{doing(rider, "cross", "crosses")} to"
-    :block => doing(rider, "block", "blocks")
-  }
-
-  sentence = "{action} {located(floor.after(rank, move).spots[rank])}"
+  (verb, rest) = worded(floor, rank, move)
+  sentence = "{doing(floor.riders[rank], verb)} {rest}"
   if tells.is_empty() { return "{sentence}." }
   "{sentence}, looking unworried about {beats(tells.map(seen => seen.beat))}."
 }
 
 pub fn swayed(rider: Rider, person: Rider) -> Text {
-  looks = if person is :you { "you look" } else { "{person.title()} looks" }
+  looks = "{grammar(person).name} {Verb.look.agreeing_with(person)}"
   "{rider.title()} notices how calm {looks}, and changes course."
 }
 
@@ -158,20 +191,12 @@ pub fn offers_peek(view: View) -> Bool { view.floor.is_shared() }
 pub fn question(view: View) -> Text {
   var words = view.floor.legal_moves(view.rank).map(move => move.word)
   if offers_peek(view) { words.push("peek") }
-  mover = view.floor.riders[view.rank]
-  whose = if mover is :you { "Your" } else { "{mover.title()}, your" }
-  "{whose} move? ({words.join(", ")}, advice, help, quit)"
+  "{grammar(view.floor.riders[view.rank]).your} move? ({words.join(", ")}, advice, help, quit)"
 }
 
 pub fn advice(view: View, move: Move) -> Text {
-  action = match move {
-    :left | :right | :step_in | :step_out => "step {move.word} to"
-    :cross => "cross to"
-    :block => "block"
-  }
-
-  to = view.floor.after(view.rank, move).spots[view.rank]
-  "In your place, a computer rider would {action} {located(to)}."
+  (verb, rest) = worded(view.floor, view.rank, move)
+  "In your place, a computer rider would {verb.plain} {rest}."
 }
 
 // Shows the floor as the music stopped, and each dash in the order that it was settled.
@@ -185,16 +210,16 @@ pub fn scramble(floor: Floor, beat: Int, seating: Seating) -> List<Text> {
   for at, won in seating.dashes {
     rider = floor.riders[won.rank]
     action = if won.steps == 0 {
-      "{doing(rider, "hop", "hops")} straight onto"
+      "{doing(rider, :hop)} straight onto"
     } else {
-      "{doing(rider, "dash", "dashes")} {won.steps.with_noun("step", "steps")} to"
+      "{doing(rider, :dash)} {won.steps.with_noun("step", "steps")} to"
     }
 
     lines += fitted("  {action} the {floor.seats[won.seat].animal.title}{tie(floor, seating, at)}.")
   }
 
   loser = floor.riders[seating.left_out]
-  lines.push("{doing(loser, "are", "is")} left without a seat, and out of the game.")
+  lines.push("{doing(loser, :be)} left without a seat, and out of the game.")
   lines
 }
 
@@ -204,8 +229,7 @@ fn tie(floor: Floor, seating: Seating, at: Size) -> Text {
   won = seating.dashes[at]
   on_foot = seating.dashes[at + 1..].map(later => later.rank) + [seating.left_out]
   level = on_foot.filter(rank => floor.steps(rank, won.seat) == won.steps).sorted()
-  names =
-    level.map(rank => if floor.riders[rank] is :you { "you" } else { floor.riders[rank].title() })
+  names = level.map(rank => grammar(floor.riders[rank]).name)
   if names.is_empty() { "" } else { ", winning a tie with {listed(names)}" }
 }
 
@@ -214,7 +238,7 @@ pub fn knew(view: View) -> Text {
   "  {view.floor.riders[view.rank].title()} knew that {beats(view.hints)} were safe."
 }
 
-pub fn victory(winner: Rider) -> Text { "{doing(winner, "win", "wins")}, as the last rider left!" }
+pub fn victory(winner: Rider) -> Text { "{doing(winner, :win)}, as the last rider left!" }
 
 // This is never split, however long it is, since it's there to be pasted.
 pub fn replay(lineup: Lineup, seed: u64) -> Text {
