@@ -89,7 +89,10 @@ fn order(floor: Floor) -> List<Text> {
 }
 
 pub fn rules(lineup: Lineup) -> Text {
-  if lineup.is_alone() { help } else { help.replace(" (@)", "") + sharing_help }
+  if lineup.is_alone() { return help }
+
+  // The help says "you (@)", but people with names are marked by their initials instead.
+  help.replace(" (@)", "") + sharing_help
 }
 
 pub fn round_title(number: Int, floor: Floor) -> Text {
@@ -127,8 +130,10 @@ pub fn turn(view: View) -> List<Text> {
   var lines: List<Text> = [""]
   lines += board.draw(view.floor)
   lines += [""] + order(view.floor)
+
+  // This goes by who rides in this round, since the last person has nobody to keep hints from.
   if not view.floor.is_shared() { lines.push(prospects(view)) }
-  if unworried(view) is some(line) { lines += fitted(line) }
+  if unworried(recalled_tells(view)) is some(line) { lines += fitted(line) }
   lines + menu(view)
 }
 
@@ -138,23 +143,30 @@ pub fn prospects(view: View) -> Text {
   "{now} Possible stops: {view.possible_stops().map(beat => "{beat}").join(" ")}"
 }
 
-// Someone who plays alone is reminded of the rivals' tells about beats that they still have to
-// fear. People who share a terminal get every tell from this beat on, since leaving out the mover's
-// safe beats would give those away.
-fn unworried(view: View) -> Text? {
-  recalled = if view.floor.riders[view.rank] is :you {
-    view.possible_stops()
-  } else {
-    List.filled_by(last_stop - view.beat + 1, ahead => view.beat + ahead)
-  }
+// The tells that a turn lists. They go by how the game began, so that the list means the same in
+// every round, even once a game with named people is down to one of them.
+fn recalled_tells(view: View) -> List<Tell> {
+  began_alone = view.floor.riders.has(:you)
+  if began_alone { tells_to_fear(view) } else { tells_to_come(view) }
+}
 
-  notes = recalled.filter_map(beat => {
-    tells = view.tells.filter(seen => seen.beat == beat and seen.rider != :you)
-    names = tells.map(seen => seen.rider.title())
-    if names.is_empty() { none } else { some("{listed(names)} about {beat}") }
+// The rivals' tells about the mover's possible stops. Which are left out gives hints away.
+fn tells_to_fear(view: View) -> List<Tell> {
+  mover = view.floor.riders[view.rank]
+  view.tells.filter(seen => seen.rider != mover and view.may_stop_on(seen.beat))
+}
+
+// Everyone's tells from this beat on, which anyone may see.
+fn tells_to_come(view: View) -> List<Tell> { view.tells.filter(seen => seen.beat >= view.beat) }
+
+fn unworried(tells: [Tell]) -> Text? {
+  if tells.is_empty() { return none }
+  by_beat = tells.sorted_by(seen => seen.beat)
+  notes = by_beat.chunks_by(seen => seen.beat).map(alike => {
+    "{listed(alike.map(seen => seen.rider.title()))} about {alike[0].beat}"
   })
 
-  if notes.is_empty() { none } else { "Looking unworried: {notes.join("; ")}" }
+  "Looking unworried: {notes.join("; ")}"
 }
 
 fn menu(view: View) -> List<Text> {

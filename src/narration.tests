@@ -27,8 +27,8 @@ test "only rivals' tells about possible stops are recalled" {
   tells = [(Rider.ada, 3), (:ada, 6), (:bram, 6), (:bram, 7), (:you, 5)].map(
     ((rider, beat)) => Tell { rider, beat }
   )
-  expect unworried(seen_on(5, tells)) == "Looking unworried: Ada and Bram about 6"
-  expect unworried(seen_on(7, tells)) is none
+  expect unworried(recalled_tells(seen_on(5, tells))) == "Looking unworried: Ada and Bram about 6"
+  expect unworried(recalled_tells(seen_on(7, tells))) is none
 }
 
 test "a named person is reminded of every tell from this beat on, whatever their hints" {
@@ -38,7 +38,7 @@ test "a named person is reminded of every tell from this beat on, whatever their
     beat,
   })
 
-  expect unworried(View { ..seen_on(5, tells), floor: trio([mia, second, :ada]) })
+  expect unworried(recalled_tells(View { ..seen_on(5, tells), floor: trio([mia, second, :ada]) }))
     == "Looking unworried: Mia about 5; Ada and Mia about 7; Mia about 10"
 }
 
