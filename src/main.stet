@@ -106,7 +106,7 @@ fn main() -> u8 {
   seed = options.seed else u64(Random.below(1_000_000_000))
   session.play(chosen, seed) catch e {
     match e {
-      session.Quit(_) => Console.print("You step off the carousel.")
+      session.Quit(_) => Console.print(narration.farewell)
       io.Error(reason) => return io.report(1, "carousel: {reason}")
     }
   }

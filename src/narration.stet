@@ -1,4 +1,5 @@
-// What's printed. Nothing here is given the stopping beat, or more than one rider's hints.
+// The wording of a game, apart from the board. session.stet decides when it's printed, and who sees
+// it. No function here is given more than one rider's hints, or the stop before the music stops.
 import unicode/wrapping
 import ./board
 import ./carousel { Move, Spot }
@@ -12,6 +13,11 @@ const help: Str = embed "help.txt"
 const sharing_help: Str = embed "sharing.txt"
 const max_width = 79
 const hanging_indent = "    "
+
+pub const title = "MUSICAL CAROUSEL SEATS"
+pub const offer_to_hide = "Press Enter to hide this."
+pub const not_a_move = "That isn't a move, and you can't stand still."
+pub const farewell = "You step off the carousel."
 
 // Continues a line that names too many riders to fit on the screen.
 fn fitted(line: Str) -> List<Text> {
@@ -95,10 +101,17 @@ pub fn rules(lineup: Lineup) -> Text {
   help.replace(" (@)", "") + sharing_help
 }
 
+pub fn offer_round(number: Int, riders: [Rider]) -> Text {
+  verb = if riders.any(rider => rider.is_person()) { "play" } else { "watch" }
+  "Press Enter to {verb} round {number}, or type quit."
+}
+
 pub fn round_title(number: Int, floor: Floor) -> Text {
   animals = floor.seats.size.with_noun("animal", "animals")
   "=== Round {number}: {floor.riders.size} riders, {animals} ==="
 }
+
+pub fn beat_title(beat: Int) -> Text { "--- Beat {beat} ---" }
 
 pub fn look_away(owner: Rider) -> Text {
   "Everyone but {owner.title()}, look away. {owner.title()}, type show."

@@ -33,14 +33,13 @@ pub fn play(lineup: Lineup, seed: u64) {
 
   var game = Game.new(lineup), rng = random.new(seed)
   var prompter = Prompter { input: io.stdin(), help: narration.rules(lineup) }
-  print_lines(["MUSICAL CAROUSEL SEATS", "", prompter.help.trim_end()])
+  print_lines([narration.title, "", prompter.help.trim_end()])
   for number in 1..lineup.riders.size {
     // No screen is left open between rounds. The prover can find this, but only by a long search.
     invariant after wait_for_show(_, _) returned _ { hide called }
 
     if number > 1 {
-      verb = if game.riders.any(rider => rider.is_person()) { "play" } else { "watch" }
-      _ = ask("Press Enter to {verb} round {number}, or type quit.", edit prompter)
+      _ = ask(narration.offer_round(number, game.riders), edit prompter)
     }
 
     var round = game.deal(edit rng)
@@ -105,7 +104,7 @@ fn show_privately(secret: Secret, round: Round, rank: Size, edit prompter: Promp
 
   wait_for_show(round.floor.riders[rank], edit prompter)
   show(secret, round.view(rank))
-  _ = ask("Press Enter to hide this.", edit prompter) catch e {
+  _ = ask(narration.offer_to_hide, edit prompter) catch e {
     hide()
     fail e
   }
@@ -142,7 +141,7 @@ fn play_music(edit round: Round, people: [Rider], edit prompter: Prompter) {
 
   while round.to_move is some(rank) {
     view = round.public_view(rank)
-    if rank == 0 { print_lines(["", "--- Beat {view.beat} ---"]) }
+    if rank == 0 { print_lines(["", narration.beat_title(view.beat)]) }
     move = if view.floor.riders[rank].is_person() {
       ask_move(round, rank, edit prompter)
     } else {
@@ -205,7 +204,7 @@ fn ask_move(round: Round, rank: Size, edit prompter: Prompter) -> Move {
       if view.floor.destination(view.rank, named) is not none { return named }
       Console.print(narration.refusal(view.floor.spots[view.rank], named))
     } else {
-      Console.print("That isn't a move, and you can't stand still.")
+      Console.print(narration.not_a_move)
     }
   }
 }
