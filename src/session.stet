@@ -158,6 +158,11 @@ fn reveal_hints(round: Round) {
   claim narration.knew.calls.size == round.floor.riders.size
   claim before narration.knew(view) { view.rank == narration.knew.calls.size }
 
+  // Each line is from this round. It saves main's claim about the reveal a long search.
+  claim before narration.knew(view) {
+    last Round.view(state, _) returned seen and identical(seen, view) and identical(state, round)
+  }
+
   for rank in 0..round.floor.riders.size { Console.print(narration.knew(round.view(rank))) }
 }
 
