@@ -13,20 +13,25 @@ Build the game, and start it:
 That seats five riders, and deals a new game each time. `--riders` takes a number from 2 to 6, and
 `--seed` chooses the game, so the same seed and moves replay it.
 
-The game begins by printing [its rules](src/help.txt). The rings carry the animals, but not you. On
-every beat you have to move, by typing a word or just its first letter:
+The game begins by printing [its rules](src/help.txt). There's always one animal too few. On each beat,
+the outer ring carries its animals 2 places and the inner ring 3, but neither carries you. You have to
+move on every beat, by typing a word or just its first letter:
 
 - `left` and `right` step one place along your ring.
 - `cross` takes you to the other ring through a gap in the rail, which is the only way across.
-- `block` stands you in that gap, which holds one rider. Others can only squeeze past in the dash.
+- `block` stands you in that gap, which holds one rider. Others can only get past you in the dash, for
+  3 extra steps.
 - `in` and `out` leave the gap, as you must on the next beat.
 
-The music stops on a secret beat from 3 to 10. Each rider gets three *hints*, which are beats on which
-it won't stop, so spend those getting into place. But if you stray from the seats by choice, everyone
-is told that you look unworried about that beat. That's called a *tell*. Computer riders take it as a
-sign that the beat is safe, so you can bluff them. When one does change course, the game says so, as in
-"Ada notices how calm you look", which gives away a little about her own hints. After the dash,
-everyone's hints are revealed, and you learn who was bluffing.
+The music stops on a secret beat from 3 to 10, once everyone has moved. The shortest dashes win the
+seats, and ties go to whoever moved first. On each new beat, the first mover becomes the last.
+
+Each rider gets three *hints*, which are beats on which the music won't stop, so spend those getting
+into place. But if you stray from the seats by choice, everyone is told that you look unworried about
+that beat. That's called a *tell*. Computer riders take it as a sign that the beat is safe, so you can
+bluff them. When one does change course, the game says so, as in "Ada notices how calm you look", which
+gives away a little about her own hints. After the dash, everyone's hints are revealed, and you learn
+who was bluffing.
 
 You can also type `help` for the rules, `quit` to stop, or `advice` to see what a computer rider would
 do, knowing just what you know. Advice costs no move, and you needn't follow it.
